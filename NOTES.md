@@ -1,0 +1,19 @@
+# Notes
+
+## Open questions
+- **May a scan return a key twice?** The spec only says that it misses none. We allow a repeat, but
+  only if a key that the scan hadn't reached yet was removed between two installments.
+- **What is "work"?** The spec gives no unit. We count the array slots that a call reads or writes,
+  and the entries that it hands to a scan. A key's length doesn't count, and nor does the time that
+  the allocator takes.
+
+## Rules that must always hold
+1. A key has one current value, the one that I put last, whichever array holds it. A key that I
+   removed stays gone.
+2. A scan returns every key that was there from its start to its finish, however the map grew or
+   shrank meanwhile.
+3. A scan ends, even if I add keys faster than I scan them.
+4. The old array is empty before the new one fills, so there are never three arrays, and no call has
+   to finish a resize in a rush.
+5. No call makes me wait for the whole map to be copied, cleared or freed.
+6. The most work that the map reports is never less than what one of my calls did.
