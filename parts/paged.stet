@@ -1,0 +1,88 @@
+// A list that gets and frees its memory a page at a time.
+//
+// A plain List copies all of its items when it outgrows its memory, and frees them all at once.
+// Both are pauses of the kind that the map exists to avoid.
+
+// With smaller pages the list of pages falls out of the cache, and the allocator was measured to
+// free them in batches that take milliseconds.
+const page_bits = 12
+const page_size = 1 << page_bits
+
+// Item i is on page i / page_size. The first page grows as any List does, so that a small list
+// stays small.
+pub type Paged<T: Owned> { pages: List<List<T>>, pub readonly size: Size }
+
+// Makes an empty list, whose list of pages won't be copied before it has `expected_size` items.
+pub fn Paged.new(expected_size: Size = 0) -> Paged<T> {
+  var pages = List<List<T>>()
+  pages.reserve_exact(expected_size.ceil_div(page_size))
+  Paged { pages, size: 0 }
+}
+
+// Returns an item that has to be there.
+pub inline fn Paged.at(self, index: Size) -> edit T {
+  @pages[index >> page_bits][index & (page_size - 1)]
+}
+
+// Returns an item, or none if the index is past the end or its page has been freed.
+pub inline fn Paged.get(self, index: Size) -> edit T? {
+  edit page = try @pages.get(index >> page_bits)
+  page.get(index & (page_size - 1))
+}
+
+pub fn Paged.push(edit self, take item: T) {
+  claim @size == old @size + 1
+
+  @open_page().push(item)
+  @size += 1
+}
+
+// Adds copies of `item` until there are at least `size` items.
+pub fn Paged.grow_to<T: Owned + Copy>(edit self, size: Size, item: T) {
+  claim @size == max(size, old @size)
+
+  while @size < size {
+    invariant old @size <= @size <= max(size, old @size)
+    decreases size - @size
+
+    count = min(size - @size, page_size - @size % page_size)
+    @open_page().grow_by(count, item)
+    @size += count
+  }
+}
+
+// Returns the page that the next item goes on.
+inline fn Paged.open_page(edit self) -> edit List<T> {
+  number = @size >> page_bits
+  if number == @pages.size {
+    var page = List<T>()
+    if number > 0 { page.reserve_exact(page_size) }
+    @pages.push(page)
+  }
+
+  @pages[number]
+}
+
+// Removes an item, and moves the last one into its place.
+pub fn Paged.swap_remove(edit self, index: Size) {
+  require index < @size
+  claim @size == old @size - 1
+
+  @size -= 1
+  number = @size >> page_bits
+  last = @pages[number].pop() else panic("the last item's page has been freed")
+  if index < @size { @at(index) = last }
+
+  // An empty page stays until the one before it is half empty. Otherwise a size that wavers at a
+  // page's edge would allocate and free in every call.
+  if @size % page_size < page_size / 2 { @pages.truncate(number + 1) }
+}
+
+// Frees the pages that a reader leaves behind as it goes from the index `from` to the index `to`.
+// The other items keep their indexes.
+pub fn Paged.free_passed(edit self, from: Size, to: Size) {
+  require from <= to <= @size
+  claim @size == old @size
+
+  for number in (from >> page_bits)..(to >> page_bits) { @pages[number] = [] }
+}
