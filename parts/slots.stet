@@ -1,0 +1,102 @@
+// One array of slots, searched by linear probing.
+//
+// A slot holds a key's hash and the position of its entry. The key's home is given by the top bits
+// of its hash, and it sits there or later, with no empty slot between. The slots are kept in order
+// of hash, as in Robin Hood hashing, so a search can stop at the first larger one. Probing never
+// wraps around: a run that reaches the end makes the array longer.
+//
+// Each method adds the number of slots that it reads or writes to `work`.
+import ./paged { Paged }
+
+// An array has 2^bits homes.
+pub type Bits = Int where min_bits <= it <= max_bits
+
+pub const min_bits = 4
+pub const max_bits = 32
+
+pub type Position = Int where 0 <= it < 1 << 31
+
+type Slot { hash: u32, position: u32 }
+
+// No hash is larger than this one's, so it ends a search with no test of its own.
+const empty = Slot { hash: 0xffff_ffff, position: 0xffff_ffff }
+
+inline fn Slot.is_empty(self) -> Bool { @position == empty.position }
+
+// Where a search ended. If it found nothing, `at` is where the key belongs.
+pub data Probe { at: Size, position: Position? }
+
+// Slots past the end of `items` count as empty.
+pub type Slots { items: Paged<Slot>, pub readonly bits: Bits }
+
+pub fn Slots.new(bits: Bits) -> Slots {
+  var items = Paged<Slot>.new()
+  items.grow_to(1 << bits, empty)
+  Slots { items, bits }
+}
+
+inline fn Slots.home(self, hash: u32) -> Size { Int(hash) >> (32 - @bits) }
+
+inline fn Slots.slot(self, at: Size) -> Slot { @items.get(at) else empty }
+
+// Looks for a slot that has this hash, and a position that `is_wanted` accepts.
+pub inline fn Slots.find(
+  self,
+  hash: u32,
+  edit work: Int,
+  is_wanted: fn(Position) -> Bool,
+) -> Probe {
+  home = @home(hash)
+  var at = home, slot = @slot(at)
+  while slot.hash < hash {
+    at += 1
+    slot = @slot(at)
+  }
+
+  while slot.hash == hash and not slot.is_empty() {
+    if is_wanted(slot.position) {
+      work += at - home + 1
+      return Probe { at, position: Int(slot.position) }
+    }
+
+    at += 1
+    slot = @slot(at)
+  }
+
+  work += at - home + 1
+  Probe { at, position: none }
+}
+
+// Adds a slot where a search ended, and shifts the rest of the run to make room.
+pub fn Slots.insert(edit self, start: Size, hash: u32, position: Position, edit work: Int) {
+  var carried = Slot { hash, position: u32(position) }, at = start
+  while not carried.is_empty() {
+    if at == @items.size { @items.push(empty) }
+    swap(edit carried, edit @items.at(at))
+    at += 1
+  }
+
+  work += at - start
+}
+
+// Empties a slot, and shifts the rest of the run back toward their homes. So there are no
+// tombstones to slow later searches.
+pub fn Slots.remove(edit self, start: Size, edit work: Int) {
+  var hole = start
+  loop {
+    next = @slot(hole + 1)
+    if next.is_empty() or @home(next.hash) > hole { break }
+    @items.at(hole) = next
+    hole += 1
+  }
+
+  @items.at(hole) = empty
+  work += hole - start + 2
+}
+
+// Records that an entry has moved.
+pub fn Slots.repoint(edit self, hash: u32, from: Position, to: Position, edit work: Int) {
+  probe = @find(hash, edit work, position => position == from)
+  if probe.position is none { panic("an entry has no slot") }
+  @items.at(probe.at).position = u32(to)
+}
