@@ -26,8 +26,8 @@ inline fn Slot.is_empty(self) -> Bool { @position == empty.position }
 // Where a search ended. If it found nothing, `at` is where the key belongs.
 pub data Probe { at: Size, position: Position? }
 
-// Slots past the end of `items` count as empty.
-pub type Slots { items: Paged<Slot>, pub readonly bits: Bits }
+// Slots past the end of `items` count as empty. Those before `front` have moved to another array.
+pub type Slots { items: Paged<Slot>, pub readonly bits: Bits, front: Size = 0 }
 
 pub fn Slots.new(bits: Bits) -> Slots {
   var items = Paged<Slot>.new()
@@ -35,7 +35,10 @@ pub fn Slots.new(bits: Bits) -> Slots {
   Slots { items, bits }
 }
 
-inline fn Slots.home(self, hash: u32) -> Size { Int(hash) >> (32 - @bits) }
+// Makes an array that has no slots yet, for `move_front` to fill. It takes no time to clear.
+pub fn Slots.unfilled(bits: Bits) -> Slots { Slots { items: Paged.new(1 << bits), bits } }
+
+inline fn Slots.home(self, hash: u32) -> Size { max(Int(hash) >> (32 - @bits), @front) }
 
 inline fn Slots.slot(self, at: Size) -> Slot { @items.get(at) else empty }
 
@@ -99,4 +102,48 @@ pub fn Slots.repoint(edit self, hash: u32, from: Position, to: Position, edit wo
   probe = @find(hash, edit work, position => position == from)
   if probe.position is none { panic("an entry has no slot") }
   @items.at(probe.at).position = u32(to)
+}
+
+// Returns how many slots `move_front` has yet to pass.
+pub fn Slots.remaining(self) -> Int { @items.size - @front }
+
+// Moves the next `count` slots to `target`, or all that remain if that's fewer. Returns a boundary:
+// `target` is now the place for every hash below it, and this array for the rest.
+//
+// Both arrays are in order of hash, so this reads one and writes the other from front to back.
+pub fn Slots.move_front(edit self, count: Size, edit target: Slots, edit work: Int) -> Int {
+  require count > 0
+
+  // A boundary can't come between equal hashes.
+  var end = min(@front + count, @items.size)
+  while not @slot(end).is_empty() and @slot(end).hash == @slot(end - 1).hash { end += 1 }
+
+  next = @slot(end)
+  boundary = min(end << (32 - @bits), if next.is_empty() { 1 << 32 } else { Int(next.hash) })
+
+  // The target needs a home for each hash below the boundary.
+  homes = boundary.ceil_div(1 << (32 - target.bits))
+  work += max(homes - target.items.size, 0)
+  target.items.grow_to(homes, empty)
+
+  var to = 0
+  for from in @front..end {
+    slot = @items.at(from)
+    if not slot.is_empty() { to = target.append(slot, to, edit work) + 1 }
+  }
+
+  work += end - @front + 1
+  @items.free_passed(@front, end)
+  @front = end
+  boundary
+}
+
+// Adds a slot that belongs after all the others, at `earliest` or later, and returns where it went.
+inline fn Slots.append(edit self, slot: Slot, earliest: Size, edit work: Int) -> Size {
+  start = max(@home(slot.hash), earliest)
+  var at = start
+  while not @slot(at).is_empty() { at += 1 }
+  if at == @items.size { @items.push(slot) } else { @items.at(at) = slot }
+  work += at - start + 1
+  at
 }

@@ -64,3 +64,40 @@ test "work counts each slot that's read or written" {
   slots.remove(0, edit to_remove)
   expect [to_find, to_miss, to_insert, to_remove] == [3, 4, 4, 5]
 }
+
+test "wherever a move has got to, the boundary says which array has a hash" (picks: List<Pick>) {
+  var source = Slots.new(min_bits + 1), target = Slots.unfilled(each(min_bits, min_bits + 2))
+  for position, pick in picks { source.add(hashes[pick], position) }
+
+  count = each(1, 5)
+  var work = 0, boundary = 0
+  while source.remaining() > 0 {
+    boundary = source.move_front(count, edit target, edit work)
+    for position, pick in picks {
+      hash = hashes[pick]
+      probe = if hash < boundary {
+        target.locate(hash, position)
+      } else {
+        source.locate(hash, position)
+      }
+
+      expect probe.position == position
+    }
+  }
+
+  expect boundary == 1 << 32
+  expect target.in_use().size == picks.size and target.items.size >= 1 << target.bits
+}
+
+test "a move counts the slots that it reads, clears and fills" {
+  var source = Slots.new(min_bits), target = Slots.unfilled(min_bits + 1), work = 0
+  source.add(0x1000_0000, 0)
+  expect source.move_front(3, edit target, edit work) == 0x3000_0000
+  expect work == 4 + 6 + 1
+}
+
+test "a move frees the pages that it has passed" {
+  var source = Slots.new(14), target = Slots.unfilled(15), work = 0
+  _ = source.move_front(1 << 13, edit target, edit work)
+  expect source.items.get((1 << 13) - 1) is none and source.items.get(1 << 13) is not none
+}
