@@ -1,0 +1,94 @@
+import random
+
+test wanted_bits {
+  4, 0        => 4
+  4, 7        => 4
+  4, 8        => 5
+  5, 5        => 5
+  5, 4        => 4
+  31, 1 << 30 => 32
+  32, 1 << 31 => 32
+}
+
+test pace_for {
+  16, 8            => 17
+  1 << 20, 1 << 19 => 17
+  1 << 20, 1 << 17 => 65
+  1 << 32, 1 << 29 => 65
+}
+
+// All but the first are what a hostile choice of keys would give.
+type Hashes = even | all_lowest | all_highest | near_the_end | few | rising | at_the_boundary
+
+// An index, beside the hash of the entry at each position.
+type Trial { index: Index = Index.new(), model: List<u32> = [], rng: random.Rng, hashes: Hashes }
+
+fn Trial.next_hash(edit self) -> u32 {
+  match @hashes {
+    :even => u32(@rng.below(1 << 32))
+    :all_lowest => 0
+    :all_highest => 0xffff_ffff
+    :near_the_end => u32(0xffff_ffff - @rng.below(1 << 26))
+    :few => u32(@rng.below(8) << 29)
+    :rising => u32(@model.size << 20)
+    :at_the_boundary => {
+      near = (@index.resize?.boundary else @rng.below(1 << 32)) + @rng.below(3) - 1
+      u32(near.clamp(0, 0xffff_ffff))
+    }
+  }
+}
+
+fn Index.locate(self, hash: u32, wanted: Size) -> Probe {
+  var work = 0
+  @find(hash, edit work, position => position == wanted)
+}
+
+fn Trial.insert(edit self) {
+  var work = 0
+  hash = @next_hash()
+  probe = @index.locate(hash, @model.size)
+  expect probe.position is none
+  @index.insert(hash, probe, edit work)
+  @model.push(hash)
+  @advance_and_check()
+}
+
+fn Trial.remove(edit self) {
+  var work = 0
+  position = @rng.below(@model.size)
+  hash = @model[position]
+  @index.swap_remove(hash, @index.locate(hash, position), @model[@model.size - 1], edit work)
+  @model.swap_remove(position)
+  @advance_and_check()
+}
+
+fn Trial.advance_and_check(edit self) {
+  var work = 0
+  @index.advance(edit work)
+  expect @index.size == @model.size
+  expect @index.size < @index.capacity()
+  if @index.is_resizing() or @model.size % 16 == 0 {
+    for position, hash in @model { expect @index.locate(hash, position).position == position }
+  }
+}
+
+test "whatever the hashes, a resize loses nothing, and ends before the new array fills" (seed: u8) {
+  var trial = Trial { rng: random.new(seed), hashes: each(Hashes.all) }
+  while trial.model.size < 80 {
+    if trial.rng.below(5) == 0 and trial.model.size > 0 { trial.remove() } else { trial.insert() }
+  }
+
+  expect trial.index.capacity() == 128
+  while trial.model.size > 0 {
+    if trial.rng.below(5) == 0 { trial.insert() } else { trial.remove() }
+  }
+
+  expect trial.index.capacity() == 8 and not trial.index.is_resizing()
+}
+
+test "a resize is spread over an eighth as many calls as there are keys" {
+  var trial = Trial { rng: random.new(1), hashes: :even }
+  while trial.model.size < 256 { trial.insert() }
+  while trial.index.is_resizing() { trial.insert() }
+  expect 256 + 28 <= trial.model.size < 256 + 32
+}
