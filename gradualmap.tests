@@ -1,0 +1,149 @@
+import random
+import sim
+
+test "a key has the value that was put last, until it's removed" {
+  var map = GradualMap.new()
+  expect map.put("ann", 1) is none
+  expect map.put("ann", 2) == 1
+  expect map.get("ann") == 2 and map.peek("ann") == 2 and map.size() == 1
+  expect map.remove("ann") == 2
+  expect map.get("ann") is none and map.remove("ann") is none and map.size() == 0
+}
+
+test "any bytes can be a key, and any Int a value" {
+  keys: List<List<u8>> = [[], [0], [0, 0], [255], List.filled(23, u8(0)), List.filled(24, u8(0))]
+  values = [0, -1, Int.min_value(), Int.max_value(), 1, 2]
+  var map = GradualMap.new()
+  for at, key in keys { map.put(key, values[at]) }
+  for at, key in keys { expect map.get(key) == values[at] }
+}
+
+// Returns two keys whose hashes are the same. Among 2^32 hashes, that takes about 2^16 tries.
+fn colliding_keys() -> (Text, Text) {
+  hasher = Hasher.new(0)
+  var seen = Map<u32, Int>(), n = 0
+  loop {
+    hash = hasher.hash("{n}")
+    if seen.get(hash) is some(earlier) { return ("{earlier}", "{n}") }
+    seen[hash] = n
+    n += 1
+  }
+}
+
+test "keys that have the same hash keep their own values" {
+  (first, second) = colliding_keys()
+  var map = GradualMap.new()
+  map.put(first, 1)
+  expect map.get(second) is none
+  map.put(second, 2)
+  for n in 0..100 { map.put(key_for(n), n) }
+  expect map.remove(first) == 1
+  expect map.get(first) is none and map.get(second) == 2
+}
+
+// One key in four is too long to be kept in its entry.
+fn key_for(n: Int) -> Text {
+  if n % 4 == 0 { "a key that's too long to be short: {n}" } else { "key {n}" }
+}
+
+fn map_of(size: Int) -> GradualMap {
+  var map = GradualMap.new()
+  for n in 0..size { map.put(key_for(n), n) }
+  map
+}
+
+// A run of keys lets a few steps take the map through several resizes.
+type Step = get(u8) | put(u8, Int) | remove(u8) | put_run(u8, u8) | remove_run(u8, u8)
+type Steps = List<Step> where it.size <= 30
+
+test "it behaves like a Map" (seed: u64, steps: Steps) {
+  var map = GradualMap.new(seed), model = Map<Text, Int>()
+  for step in steps {
+    match step {
+      :get(n) => expect map.get(key_for(n)) == model.get(key_for(n))
+      :put(n, value) => put_in_both(edit map, edit model, key_for(n), value)
+      :remove(n) => expect map.remove(key_for(n)) == model.swap_remove(key_for(n))
+      :put_run(a, b) => for n in Int(min(a, b))..=Int(max(a, b)) {
+        put_in_both(edit map, edit model, key_for(n), model.size)
+      }
+      :remove_run(a, b) => for n in Int(min(a, b))..=Int(max(a, b)) {
+        expect map.remove(key_for(n)) == model.swap_remove(key_for(n))
+      }
+    }
+
+    expect map.size() == model.size
+    for key, value in model { expect map.peek(key) == value }
+  }
+}
+
+fn put_in_both(edit map: GradualMap, edit model: Map<Text, Int>, key: Str, value: Int) {
+  expect map.put(key, value) == model.get(key)
+  model[key] = value
+}
+
+test "it behaves like a Map while it grows to many pages and shrinks back" {
+  var map = GradualMap.new(), model = Map<Text, Int>(), rng = random.new(1)
+  for n in 0..20_000 {
+    put_in_both(edit map, edit model, key_for(n), n)
+    put_in_both(edit map, edit model, key_for(rng.below(n + 1)), -n)
+    other = key_for(rng.below(n + 1))
+    if n % 8 == 0 { expect map.remove(other) == model.swap_remove(other) }
+  }
+
+  expect map.capacity() == 32_768
+  for n in 0..20_000 {
+    expect map.remove(key_for(n)) == model.swap_remove(key_for(n))
+    other = key_for(n + rng.below(20_000 - n))
+    expect map.get(other) == model.get(other)
+  }
+
+  expect map.size() == 0 and map.capacity() == 8
+}
+
+type Call = get | overwrite | remove_absent
+
+test "a call that changes no key still moves a resize along" {
+  call = each(Call.all)
+  var map = map_of(1024)
+  expect map.is_resizing()
+  for _ in 0..1024 / 8 {
+    match call {
+      :get => _ = map.get("absent")
+      :overwrite => map.put(key_for(1), 1)
+      :remove_absent => map.remove("absent")
+    }
+  }
+
+  expect not map.is_resizing()
+}
+
+test "most_work counts a call's own slots and its share of a resize, and never falls" {
+  var map = GradualMap.new()
+  expect map.most_work == 0
+  _ = map.get("absent")
+  expect map.most_work == 1
+  map.put("ann", 1)
+  expect map.most_work == 2
+
+  // The eighth key starts a resize, which reads 16 slots, clears 32 and fills 8.
+  for n in 0..7 { map.put(key_for(n), n) }
+  most = map.most_work
+  expect most >= 16 + 32 + 8
+  _ = map.get("absent")
+  expect map.most_work == most
+}
+
+test "no call does much work or allocates much, however large the map gets" {
+  var map = GradualMap.new(), most_bytes = 0
+  for n in 0..40_000 {
+    most_bytes = max(most_bytes, sim.bytes_allocated(() => { map.put(key_for(n), n) }))
+  }
+
+  for n in 0..40_000 {
+    most_bytes = max(most_bytes, sim.bytes_allocated(() => { map.remove(key_for(n)) }))
+  }
+
+  // That's a page of entries and one of slots. The whole map takes over 2.5 MB.
+  expect most_bytes < 200_000
+  expect map.most_work < 200
+}
