@@ -20,7 +20,8 @@ pub type GradualMap {
   entries: Paged<Entry>,
   index: Index,
   hasher: Hasher,
-  // The most work that one call has done: the array slots that it read or wrote.
+  // The most work that one call has done: the array slots that it read or wrote, and the keys that
+  // it scanned.
   pub readonly most_work: Int = 0,
 }
 
@@ -94,6 +95,51 @@ pub fn GradualMap.remove(edit self, key: [u8]) -> ignorable Int? {
 
   @end_call(work)
   removed
+}
+
+// A scan's place in a map. It's eight bytes, and the map doesn't know of it, so it can be copied or
+// dropped at any time. Use it only with the map that it came from.
+//
+// A scan goes through the entries from the last to the first, and `remaining` is how many it has
+// yet to pass. An entry only ever moves toward the first, so none can get behind the scan.
+pub type Bookmark { pub readonly remaining: Size }
+
+pub fn Bookmark.is_done(self) -> Bool { @remaining == 0 }
+
+// Starts a scan, which will visit every key that's in the map from now until the bookmark is done.
+// A key that's added or removed meanwhile may or may not be visited. A key can only come twice if
+// another was removed before the scan had reached it.
+pub fn GradualMap.start_scan(self) -> Bookmark {
+  claim result.remaining == @size()
+
+  Bookmark { remaining: @entries.size }
+}
+
+// Calls `visit` with the next `limit` keys and their values, or as many as remain. If `visit`
+// fails, the scan stops there, and its next installment begins with the same entry.
+pub fn GradualMap.scan<E>(
+  edit self,
+  edit bookmark: Bookmark,
+  limit: Size,
+  visit: fn([u8], Int) fails E,
+) fails E {
+  // A scan ends, however many keys are added between its installments.
+  claim if succeeds { bookmark.remaining <= max(old bookmark.remaining - limit, 0) }
+
+  start = min(bookmark.remaining, @entries.size)
+  end = max(start - limit, 0)
+
+  // This comes first so that a failure can't skip it.
+  @end_call(start - end)
+
+  bookmark.remaining = start
+  while bookmark.remaining > end {
+    decreases bookmark.remaining
+
+    entry = @entries.at(bookmark.remaining - 1)
+    visit(entry.key.bytes(), entry.value)
+    bookmark.remaining -= 1
+  }
 }
 
 inline fn GradualMap.look_up(self, key: [u8], edit work: Int) -> Int? {
