@@ -127,15 +127,26 @@ pub fn Slots.move_front(edit self, count: Size, edit target: Slots, edit work: I
   target.items.grow_to(homes, empty)
 
   var to = 0
-  for from in @front..end {
-    slot = @items.at(from)
-    if not slot.is_empty() { to = target.append(slot, to, edit work) + 1 }
+  for start in @front..end by 64 {
+    var in_use = @in_use_bits(start, min(end - start, 64))
+    while in_use != 0 {
+      to = target.append(@items.at(start + in_use.trailing_zeros()), to, edit work) + 1
+      in_use &= in_use - 1
+    }
   }
 
   work += end - @front + 1
   @items.free_passed(@front, end)
   @front = end
   boundary
+}
+
+// Returns a bit for each of `count` slots, which is set if it's in use. A branch on each slot would
+// often be mispredicted.
+inline fn Slots.in_use_bits(self, start: Size, count: Size) -> u64 {
+  var bits: u64 = 0
+  for at in reverse start..start + count { bits = (bits <<% 1) | u64(not @items.at(at).is_empty()) }
+  bits
 }
 
 // Adds a slot that belongs after all the others, at `earliest` or later, and returns where it went.

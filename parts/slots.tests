@@ -69,7 +69,7 @@ test "wherever a move has got to, the boundary says which array has a hash" (pic
   var source = Slots.new(min_bits + 1), target = Slots.unfilled(each(min_bits, min_bits + 2))
   for position, pick in picks { source.add(hashes[pick], position) }
 
-  count = each(1, 5)
+  count = each(1, 5, 100)
   var work = 0, boundary = 0
   while source.remaining() > 0 {
     boundary = source.move_front(count, edit target, edit work)
