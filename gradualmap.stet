@@ -24,6 +24,18 @@ pub type GradualMap {
   // it scanned.
   pub readonly most_work: Int = 0,
 }
+  claim every pub method {
+    // The old array is gone before the new one is full, and no array is ever more than full.
+    if (old self).is_on_schedule() {
+      @is_on_schedule()
+        and if @is_resizing() { @size() < @capacity() } else { @size() <= @capacity() }
+    }
+  }
+
+// This holds of a new map, and every method keeps it.
+pub spec fn GradualMap.is_on_schedule(self) -> Bool {
+  @entries.size == @index.size and @index.is_on_schedule()
+}
 
 // A map holds at most 2^31 keys, which take about 120 GB.
 pub data Full {}
@@ -37,6 +49,8 @@ Full is Shown {
 // Makes an empty map. If strangers choose the keys, pass a random seed, so that they can't work out
 // beforehand which keys collide.
 pub fn GradualMap.new(seed: u64 = 0) -> GradualMap {
+  claim result.size() == 0 and result.is_on_schedule()
+
   GradualMap { entries: Paged.new(), index: Index.new(), hasher: Hasher.new(seed) }
 }
 
@@ -66,6 +80,8 @@ pub fn GradualMap.peek(self, key: [u8]) -> Int? {
 
 // Sets a key's value, and returns the one that it replaced.
 pub fn GradualMap.put(edit self, key: [u8], value: Int) -> ignorable Int? fails Full {
+  claim if fails { @size() == 1 << 31 and identical(self, old self) }
+
   var work = 0, previous: Int? = none
   hash = @hasher.hash(key)
   probe = @find(key, hash, edit work)
@@ -125,6 +141,9 @@ pub fn GradualMap.scan<E>(
 ) fails E {
   // A scan ends, however many keys are added between its installments.
   claim if succeeds { bookmark.remaining <= max(old bookmark.remaining - limit, 0) }
+
+  // It passes no more entries than it's asked to, so it doesn't end early.
+  claim bookmark.remaining >= min(old bookmark.remaining, @size()) - limit
 
   start = min(bookmark.remaining, @entries.size)
   end = max(start - limit, 0)

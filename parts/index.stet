@@ -27,6 +27,8 @@ fn wanted_bits(bits: Bits, size: Size) -> Bits {
 // Returns the pace that ends a resize before the size can change by an eighth. That moves about
 // eight keys in a call. The new array could wait longer, but the old one is still taking keys.
 fn pace_for(slot_count: Size, size: Size) -> Size {
+  claim result >= 1 and slot_count <= (result - 1) * max(size / 8, 1)
+
   calls = max(size / 8, 1)
 
   // The extra slot is for the one that an insertion may add to the old array's end.
@@ -56,6 +58,8 @@ pub inline fn Index.find(
 // Adds a slot for a new last entry, where a search for it failed.
 pub fn Index.insert(edit self, hash: u32, probe: Probe, edit work: Int) {
   require @size < max_size
+  claim @size == old @size + 1
+  claim if (old self).is_on_schedule() { @is_at_most_a_call_behind() }
 
   position = @size
   @array_for(hash).insert(probe.at, hash, position, edit work)
@@ -65,6 +69,9 @@ pub fn Index.insert(edit self, hash: u32, probe: Probe, edit work: Int) {
 // Removes the slot that a search found. The last entry, whose hash is `last_hash`, takes over its
 // position.
 pub fn Index.swap_remove(edit self, hash: u32, probe: Probe, last_hash: u32, edit work: Int) {
+  claim @size == old @size - 1
+  claim if (old self).is_on_schedule() { @is_at_most_a_call_behind() }
+
   position = probe.position else panic("the search found nothing to remove")
   @array_for(hash).remove(probe.at, edit work)
   @size -= 1
@@ -76,6 +83,9 @@ pub fn Index.swap_remove(edit self, hash: u32, probe: Probe, last_hash: u32, edi
 
 // Does one call's share of resizing. It has to follow each insertion and removal.
 pub inline fn Index.advance(edit self, edit work: Int) {
+  claim @size == old @size
+  claim if (old self).is_at_most_a_call_behind() { @is_on_schedule() }
+
   if @resize is none { @resize_if_due() }
   if edit @resize is some(resize) {
     resize.boundary = resize.source.move_front(resize.pace, edit @newest, edit work)
@@ -89,4 +99,23 @@ inline fn Index.resize_if_due(edit self) {
   source = replace(edit @newest, Slots.unfilled(bits))
   pace = pace_for(source.remaining(), @size)
   @resize = Resize { source, boundary: 0, pace }
+}
+
+// Whether the old array will be empty before the new one is full, even if every call adds a key.
+pub spec fn Index.is_on_schedule(self) -> Bool {
+  resize = @resize else return @size < @capacity() or @size == @capacity() == max_size
+  resize.pace >= 1 and 0 < resize.source.remaining() <= @slots_passed_in_time(resize.pace)
+}
+
+// Whether one `advance` will put the index on schedule.
+pub spec fn Index.is_at_most_a_call_behind(self) -> Bool {
+  resize = @resize else return @size <= @capacity()
+  resize.pace >= 1
+    and @size < @capacity()
+    and resize.source.remaining() <= @slots_passed_in_time(resize.pace) + resize.pace
+}
+
+// How far a resize will get, at the least, while the new array has room for another key.
+spec fn Index.slots_passed_in_time(self, pace: Int) -> Int {
+  (@capacity() - 1 - @size) * (pace - 1)
 }

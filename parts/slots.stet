@@ -72,10 +72,17 @@ pub inline fn Slots.find(
 
 // Adds a slot where a search ended, and shifts the rest of the run to make room.
 pub fn Slots.insert(edit self, start: Size, hash: u32, position: Position, edit work: Int) {
+  claim @bits == old @bits and @remaining() <= (old self).remaining() + 1
+
   var carried = Slot { hash, position: u32(position) }, at = start
-  while not carried.is_empty() {
-    if at == @items.size { @items.push(empty) }
+  while at < @items.size and not carried.is_empty() {
     swap(edit carried, edit @items.at(at))
+    at += 1
+  }
+
+  if not carried.is_empty() {
+    if at > @items.size { panic("a search ended past the array's end") }
+    @items.push(carried)
     at += 1
   }
 
@@ -85,6 +92,8 @@ pub fn Slots.insert(edit self, start: Size, hash: u32, position: Position, edit 
 // Empties a slot, and shifts the rest of the run back toward their homes. So there are no
 // tombstones to slow later searches.
 pub fn Slots.remove(edit self, start: Size, edit work: Int) {
+  claim @bits == old @bits and @remaining() == (old self).remaining()
+
   var hole = start
   loop {
     next = @slot(hole + 1)
@@ -99,6 +108,8 @@ pub fn Slots.remove(edit self, start: Size, edit work: Int) {
 
 // Records that an entry has moved.
 pub fn Slots.repoint(edit self, hash: u32, from: Position, to: Position, edit work: Int) {
+  claim @bits == old @bits and @remaining() == (old self).remaining()
+
   probe = @find(hash, edit work, position => position == from)
   if probe.position is none { panic("an entry has no slot") }
   @items.at(probe.at).position = u32(to)
@@ -113,6 +124,8 @@ pub fn Slots.remaining(self) -> Int { @items.size - @front }
 // Both arrays are in order of hash, so this reads one and writes the other from front to back.
 pub fn Slots.move_front(edit self, count: Size, edit target: Slots, edit work: Int) -> Int {
   require count > 0
+  claim 0 <= @remaining() <= max((old self).remaining() - count, 0)
+  claim target.bits == old target.bits
 
   // A boundary can't come between equal hashes.
   var end = min(@front + count, @items.size)
