@@ -42,7 +42,6 @@ pub fn Paged.grow_to<T: Owned + Copy>(edit self, size: Size, item: T) {
   claim @size == max(size, old @size)
 
   while @size < size {
-    invariant old @size <= @size <= max(size, old @size)
     decreases size - @size
 
     count = min(size - @size, page_size - @size % page_size)
