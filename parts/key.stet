@@ -33,7 +33,11 @@ const pi: [u64; 4] = [
 ]
 
 pub fn Hasher.new(seed: u64) -> Hasher {
-  Hasher { left_mask: mix(seed ^ pi[0], pi[1]), right_mask: mix(seed ^ pi[2], pi[3]) }
+  // The last xor keeps a seed that cancels its constant from making a mask 0.
+  Hasher {
+    left_mask: mix(seed ^ pi[0], pi[1]) ^ pi[2],
+    right_mask: mix(seed ^ pi[2], pi[3]) ^ pi[0],
+  }
 }
 
 pub inline fn Hasher.hash(self, key: [u8]) -> u32 {

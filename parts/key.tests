@@ -43,3 +43,11 @@ test "similar keys are spread as random ones would be" {
   chi_squared = counts.sum(count => (count - 16) * (count - 16)) / 16
   expect chi_squared < 1023 + 4 * 45
 }
+
+// A mask of 0 would make a product 0 for a whole family of keys.
+test "a seed that's one of the hash's own constants is as good as any" {
+  hasher = Hasher.new(pi[each(0..4)])
+  short_keys = List.filled_by(100, n => u32(n).le_bytes().list())
+  zero_led_keys = short_keys.map(key => concat([[u8(0); 8], key]))
+  expect Set.of((short_keys + zero_led_keys).map(key => hasher.hash(key))).size == 200
+}
