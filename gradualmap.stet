@@ -7,17 +7,15 @@
 
 pub module
 
+import ./parts/entries { Entries }
+import ./parts/hash { Hasher }
 import ./parts/index { Index, max_size }
-import ./parts/key { Hasher, StoredKey }
-import ./parts/paged { Paged }
 import ./parts/slots { Probe }
-
-type Entry { key: StoredKey, value: Int }
 
 // The entries are kept in one list with no gaps, and the index's arrays hold their positions. So a
 // resize moves eight bytes for each key, and never touches a key or a value.
 pub type GradualMap {
-  entries: Paged<Entry>,
+  entries: Entries,
   index: Index,
   hasher: Hasher,
   // The most work that one call has done: the array slots that it read or wrote, and the keys that
@@ -34,7 +32,7 @@ pub type GradualMap {
 
 // This holds of a new map, and every method keeps it.
 pub spec fn GradualMap.is_on_schedule(self) -> Bool {
-  @entries.size == @index.size and @index.is_on_schedule()
+  @entries.size() == @index.size and @index.is_on_schedule()
 }
 
 // A map holds at most 2^31 keys, which take about 120 GB.
@@ -51,11 +49,11 @@ Full is Shown {
 pub fn GradualMap.new(seed: u64 = 0) -> GradualMap {
   claim result.size() == 0 and result.is_on_schedule()
 
-  GradualMap { entries: Paged.new(), index: Index.new(), hasher: Hasher.new(seed) }
+  GradualMap { entries: Entries.new(), index: Index.new(), hasher: Hasher.new(seed) }
 }
 
 // Returns the number of keys.
-pub fn GradualMap.size(self) -> Size { @entries.size }
+pub fn GradualMap.size(self) -> Size { @entries.size() }
 
 // Returns the number of keys that fill the newest array.
 pub fn GradualMap.capacity(self) -> Size { @index.capacity() }
@@ -86,11 +84,11 @@ pub fn GradualMap.put(edit self, key: [u8], value: Int) -> ignorable Int? fails 
   hash = @hasher.hash(key)
   probe = @find(key, hash, edit work)
   if probe.position is some(position) {
-    previous = replace(edit @entries.at(position).value, value)
+    previous = replace(edit @entries.value(position), value)
   } else {
-    if @entries.size == max_size { fail Full {} }
+    if @entries.size() == max_size { fail Full {} }
     @index.insert(hash, probe, edit work)
-    @entries.push(Entry { key: StoredKey.new(key), value })
+    @entries.push(key, hash, value)
   }
 
   @end_call(work)
@@ -103,8 +101,8 @@ pub fn GradualMap.remove(edit self, key: [u8]) -> ignorable Int? {
   hash = @hasher.hash(key)
   probe = @find(key, hash, edit work)
   if probe.position is some(position) {
-    removed = @entries.at(position).value
-    last_hash = @hasher.hash(@entries.at(@entries.size - 1).key.bytes())
+    removed = @entries.value(position)
+    last_hash = @entries.hash(@entries.size() - 1, @hasher)
     @index.swap_remove(hash, probe, last_hash, edit work)
     @entries.swap_remove(position)
   }
@@ -128,7 +126,7 @@ pub fn Bookmark.is_done(self) -> Bool { @remaining == 0 }
 pub fn GradualMap.start_scan(self) -> Bookmark {
   claim result.remaining == @size()
 
-  Bookmark { remaining: @entries.size }
+  Bookmark { remaining: @entries.size() }
 }
 
 // Calls `visit` with the next `limit` keys and their values, or as many as remain. If `visit`
@@ -145,7 +143,7 @@ pub fn GradualMap.scan<E>(
   // It passes no more entries than it's asked to, so it doesn't end early.
   claim bookmark.remaining >= min(old bookmark.remaining, @size()) - limit
 
-  start = min(bookmark.remaining, @entries.size)
+  start = min(bookmark.remaining, @entries.size())
   end = max(start - limit, 0)
 
   // This comes first so that a failure can't skip it.
@@ -155,19 +153,19 @@ pub fn GradualMap.scan<E>(
   while bookmark.remaining > end {
     decreases bookmark.remaining
 
-    entry = @entries.at(bookmark.remaining - 1)
-    visit(entry.key.bytes(), entry.value)
-    bookmark.remaining -= 1
+    position = bookmark.remaining - 1
+    visit(@entries.key(position), @entries.value(position))
+    bookmark.remaining = position
   }
 }
 
 inline fn GradualMap.look_up(self, key: [u8], edit work: Int) -> Int? {
   position = try @find(key, @hasher.hash(key), edit work).position
-  @entries.at(position).value
+  @entries.value(position)
 }
 
 inline fn GradualMap.find(self, key: [u8], hash: u32, edit work: Int) -> Probe {
-  @index.find(hash, edit work, position => @entries.at(position).key.bytes() == key)
+  @index.find(hash, edit work, position => @entries.key(position) == key)
 }
 
 // Does the call's share of a resize, and records all the work that the call did.

@@ -143,7 +143,8 @@ test "no call does much work or allocates much, however large the map gets" {
     most_bytes = max(most_bytes, sim.bytes_allocated(() => { map.remove(key_for(n)) }))
   }
 
-  // That's a page of entries and one of slots. The whole map takes over 2.5 MB.
+  // That's a page of entries and one of slots, or a page of long keys. The whole map takes over 2.5
+  // MB.
   expect most_bytes < 200_000
   expect map.most_work < 200
 }

@@ -1,8 +1,3 @@
-test "a key of any size comes back as it was stored" {
-  key = List.filled_by(each(0..50), at => u8(at * 5))
-  expect StoredKey.new(key).bytes() == key
-}
-
 test "each byte of a key, and its size, goes into its hash" {
   hasher = Hasher.new(0)
   var hashes = Set<u32>(), key_count = 0

@@ -1,30 +1,5 @@
-// How a key is stored, and how it's hashed.
+// Hashes a key as wyhash does, by wide multiplications. It isn't cryptographic.
 
-// This is as many bytes as fit in the room that a long key's List takes anyway.
-const max_short_size = 23
-
-type ShortSize = u8 where it <= max_short_size
-
-// A short key is kept in its entry, which saves an allocation and a cache miss.
-pub type StoredKey = short(ShortSize, [u8; max_short_size]) | long(List<u8>)
-
-pub inline fn StoredKey.new(key: [u8]) -> StoredKey {
-  claim result.bytes() == key
-
-  if key.size > max_short_size { return :long(copy key) }
-  var padded = [u8(0); max_short_size]
-  padded[..key.size].copy_from(key)
-  :short(u8(key.size), padded)
-}
-
-pub inline fn StoredKey.bytes(self) -> [u8] {
-  match self {
-    :short(size, padded) => padded[..size]
-    :long(bytes) => bytes[..]
-  }
-}
-
-// The hash is built as wyhash is, from wide multiplications. It isn't cryptographic.
 pub type Hasher { left_mask: u64, right_mask: u64 }
 
 // These are the first hexadecimal digits of pi's fraction, so that their bits have no pattern.
