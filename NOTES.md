@@ -5,7 +5,10 @@
   only if a key that the scan hadn't reached yet was removed between two installments.
 - **What is "work"?** The spec gives no unit. We count the array slots that a call reads or writes,
   and the entries that it hands to a scan. A key's length doesn't count, and nor does the time that
-  the allocator takes.
+  the allocator takes, or keeping the lists of pages, which have about one item for 4,096 slots.
+- **Should a shrinking map free its memory?** It does. But the allocator returns memory to the system
+  in batches, which pauses a call for about 1 ms with ten million keys, and 17 ms with 150 million.
+  Only keeping the memory would avoid that.
 
 ## Rules that must always hold
 1. A key has one current value, the one that I put last, whichever array holds it. A key that I
@@ -17,3 +20,12 @@
    to finish a resize in a rush.
 5. No call makes me wait for the whole map to be copied, cleared or freed.
 6. The most work that the map reports is never less than what one of my calls did.
+
+## Other rules
+- An array is full when it has half as many keys as slots. It then doubles, and it halves when it's
+  a quarter full, down to 16 slots.
+- A resize ends within an eighth as many calls as there were keys when it began.
+- A scan's order is unspecified. A `limit` of 0 visits nothing.
+- A bookmark is only good for the map that it came from. Nothing checks that.
+- A scan whose closure fails counts the whole installment as work, and a `put` that's refused counts
+  nothing.
