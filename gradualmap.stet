@@ -8,6 +8,7 @@
 pub module
 
 import ./parts/entries { Entries }
+import ./parts/group { Hash }
 import ./parts/hash { Hasher }
 import ./parts/index { Index, max_size }
 import ./parts/slots { Probe }
@@ -47,7 +48,7 @@ Full is Shown {
 // Makes an empty map. If strangers choose the keys, pass a random seed, so that they can't work out
 // beforehand which keys collide.
 pub fn GradualMap.new(seed: u64 = 0) -> GradualMap {
-  claim result.size() == 0 and result.is_on_schedule()
+  tested claim result.size() == 0 and result.is_on_schedule()
 
   GradualMap { entries: Entries.new(), index: Index.new(), hasher: Hasher.new(seed) }
 }
@@ -78,7 +79,7 @@ pub fn GradualMap.peek(self, key: [u8]) -> Int? {
 
 // Sets a key's value, and returns the one that it replaced.
 pub fn GradualMap.put(edit self, key: [u8], value: Int) -> ignorable Int? fails Full {
-  claim if fails { @size() == 1 << 31 and identical(self, old self) }
+  tested claim if fails { @size() == 1 << 31 and identical(self, old self) }
 
   var work = 0, previous: Int? = none
   hash = @hasher.hash(key)
@@ -124,7 +125,7 @@ pub fn Bookmark.is_done(self) -> Bool { @remaining == 0 }
 // A key that's added or removed meanwhile may or may not be visited. A key can only come twice if
 // another was removed before the scan had reached it.
 pub fn GradualMap.start_scan(self) -> Bookmark {
-  claim result.remaining == @size()
+  tested claim result.remaining == @size()
 
   Bookmark { remaining: @entries.size() }
 }
@@ -138,10 +139,10 @@ pub fn GradualMap.scan<E>(
   visit: fn([u8], Int) fails E,
 ) fails E {
   // A scan ends, however many keys are added between its installments.
-  claim if succeeds { bookmark.remaining <= max(old bookmark.remaining - limit, 0) }
+  tested claim if succeeds { bookmark.remaining <= max(old bookmark.remaining - limit, 0) }
 
   // It passes no more entries than it's asked to, so it doesn't end early.
-  claim bookmark.remaining >= min(old bookmark.remaining, @size()) - limit
+  tested claim bookmark.remaining >= min(old bookmark.remaining, @size()) - limit
 
   start = min(bookmark.remaining, @entries.size())
   end = max(start - limit, 0)
@@ -164,7 +165,7 @@ inline fn GradualMap.look_up(self, key: [u8], edit work: Int) -> Int? {
   @entries.value(position)
 }
 
-inline fn GradualMap.find(self, key: [u8], hash: u32, edit work: Int) -> Probe {
+inline fn GradualMap.find(self, key: [u8], hash: Hash, edit work: Int) -> Probe {
   @index.find(hash, edit work, position => @entries.key(position) == key)
 }
 

@@ -121,9 +121,9 @@ test "most_work counts a call's own slots and its share of a resize, and never f
   var map = GradualMap.new()
   expect map.most_work == 0
   _ = map.get("absent")
-  expect map.most_work == 1
+  expect map.most_work == 8
   map.put("ann", 1)
-  expect map.most_work == 2
+  expect map.most_work == 16
 
   // The eighth key starts a resize, which reads 16 slots, clears 32 and fills 8.
   for n in 0..7 { map.put(key_for(n), n) }

@@ -1,4 +1,5 @@
 // Hashes a key as wyhash does, by wide multiplications. It isn't cryptographic.
+import ./group { Hash }
 
 pub type Hasher { left_mask: u64, right_mask: u64 }
 
@@ -15,7 +16,7 @@ pub fn Hasher.new(seed: u64) -> Hasher {
   }
 }
 
-pub inline fn Hasher.hash(self, key: [u8]) -> u32 {
+pub inline fn Hasher.hash(self, key: [u8]) -> Hash {
   size = key.size
   var state = @right_mask, left: u64 = 0, right: u64 = 0
 
@@ -34,7 +35,7 @@ pub inline fn Hasher.hash(self, key: [u8]) -> u32 {
 
   // Linear probing suffers from any pattern that's left, so the result is mixed a second time.
   mixed = mix(left ^ @left_mask, right ^ state)
-  u32(mix(mixed ^ u64(size), pi[0]) >> 32)
+  max(u32(mix(mixed ^ u64(size), pi[0]) >> 32), 1)
 }
 
 inline fn mix(a: u64, b: u64) -> u64 { (a *% b) ^ a.mul_high(b) }

@@ -11,10 +11,10 @@ test wanted_bits {
 }
 
 test pace_for {
-  16, 8            => 17
-  1 << 20, 1 << 19 => 17
-  1 << 20, 1 << 17 => 65
-  1 << 32, 1 << 29 => 65
+  2, 8             => 2
+  1 << 17, 1 << 19 => 2
+  1 << 17, 1 << 17 => 8
+  1 << 29, 1 << 29 => 8
 }
 
 // All but the first are what a hostile choice of keys would give.
@@ -25,22 +25,22 @@ type Trial { index: Index = Index.new(), model: List<u32> = [], rng: random.Rng,
 
 fn Trial.next_hash(edit self) -> u32 {
   match @hashes {
-    :even => u32(@rng.below(1 << 32))
-    :all_lowest => 0
+    :even => u32(max(@rng.below(1 << 32), 1))
+    :all_lowest => 1
     :all_highest => 0xffff_ffff
     :near_the_end => u32(0xffff_ffff - @rng.below(1 << 26))
-    :few => u32(@rng.below(8) << 29)
-    :rising => u32(@model.size << 20)
+    :few => u32(max(@rng.below(8) << 29, 1))
+    :rising => u32((@model.size + 1) << 20)
     :at_the_boundary => {
       near = (@index.resize?.boundary else @rng.below(1 << 32)) + @rng.below(3) - 1
-      u32(near.clamp(0, 0xffff_ffff))
+      u32(near.clamp(1, 0xffff_ffff))
     }
   }
 }
 
 fn Index.locate(self, hash: u32, wanted: Size) -> Probe {
   var work = 0
-  @find(hash, edit work, position => position == wanted)
+  @find(hash, edit work, position => position == u32(wanted))
 }
 
 fn Trial.insert(edit self) {
@@ -68,7 +68,9 @@ fn Trial.advance_and_check(edit self) {
   expect @index.size == @model.size
   expect @index.size < @index.capacity()
   if @index.is_resizing() or @model.size % 16 == 0 {
-    for position, hash in @model { expect @index.locate(hash, position).position == position }
+    for position, hash in @model {
+      expect @index.locate(hash, position).position == u32(position)
+    }
   }
 }
 

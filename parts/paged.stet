@@ -5,7 +5,7 @@
 
 // With smaller pages the list of pages falls out of the cache, and the allocator was measured to
 // free them in batches that take milliseconds.
-const page_bits = 12
+const page_bits = 11
 const page_size = 1 << page_bits
 
 // Item i is on page i / page_size. The first page grows as any List does, so that a small list

@@ -1,173 +1,199 @@
-// One array of slots, searched by linear probing.
+// One array of slots, searched by linear probing, a group of eight at a time.
 //
-// A slot holds a key's hash and the position of its entry. The key's home is given by the top bits
-// of its hash, and it sits there or later, with no empty slot between. The slots are kept in order
-// of hash, as in Robin Hood hashing, so a search can stop at the first larger one. Probing never
-// wraps around: a run that reaches the end makes the array longer.
+// A key's home is the group that's given by the top bits of its hash. The key sits there or later,
+// with no empty slot between. No hash in a group is larger than one in the next, as in Robin Hood
+// hashing, so a search can stop at a group that has a larger one. Probing never wraps around: a run
+// that reaches the end makes the array longer.
 //
-// Each method adds the number of slots that it reads or writes to `work`.
+// Each method adds eight slots to `work` for each group that it reads or writes.
+import hint
+import ./group { Group, Hash, Lane, Slot, empty_group, group_size }
 import ./paged { Paged }
 
-// An array has 2^bits homes.
+// An array has 2^bits slots, apart from those that a run adds to its end.
 pub type Bits = Int where min_bits <= it <= max_bits
 
 pub const min_bits = 4
 pub const max_bits = 32
 
-pub type Position = Int where 0 <= it < 1 << 31
+// The group and the slot where a search ended. If it found nothing, the key belongs in that group.
+pub data Probe { at: Size, lane: Lane, position: u32? }
 
-type Slot { hash: u32, position: u32 }
+// Groups past the end of `groups` count as empty. Those before `front` have moved to another array.
+pub type Slots { groups: Paged<Group>, pub readonly bits: Bits, front: Size = 0 }
 
-// No hash is larger than this one's, so it ends a search with no test of its own.
-const empty = Slot { hash: 0xffff_ffff, position: 0xffff_ffff }
-
-inline fn Slot.is_empty(self) -> Bool { @position == empty.position }
-
-// Where a search ended. If it found nothing, `at` is where the key belongs.
-pub data Probe { at: Size, position: Position? }
-
-// Slots past the end of `items` count as empty. Those before `front` have moved to another array.
-pub type Slots { items: Paged<Slot>, pub readonly bits: Bits, front: Size = 0 }
+fn home_count(bits: Bits) -> Size { (1 << bits) / group_size }
 
 pub fn Slots.new(bits: Bits) -> Slots {
-  var items = Paged<Slot>.new()
-  items.grow_to(1 << bits, empty)
-  Slots { items, bits }
+  var groups = Paged<Group>.new()
+  groups.grow_to(home_count(bits), empty_group)
+  Slots { groups, bits }
 }
 
 // Makes an array that has no slots yet, for `move_front` to fill. It takes no time to clear.
-pub fn Slots.unfilled(bits: Bits) -> Slots { Slots { items: Paged.new(1 << bits), bits } }
+pub fn Slots.unfilled(bits: Bits) -> Slots { Slots { groups: Paged.new(home_count(bits)), bits } }
 
-inline fn Slots.home(self, hash: u32) -> Size { max(Int(hash) >> (32 - @bits), @front) }
+// A home has 2^this hashes.
+inline fn Slots.shift(self) -> Size { 35 - @bits }
 
-inline fn Slots.slot(self, at: Size) -> Slot { @items.get(at) else empty }
+inline fn Slots.home(self, hash: u32) -> Size { max(Int(hash) >> @shift(), @front) }
 
 // Looks for a slot that has this hash, and a position that `is_wanted` accepts.
-pub inline fn Slots.find(
-  self,
-  hash: u32,
-  edit work: Int,
-  is_wanted: fn(Position) -> Bool,
-) -> Probe {
-  home = @home(hash)
-  var at = home, slot = @slot(at)
-  while slot.hash < hash {
+pub inline fn Slots.find(self, hash: Hash, edit work: Int, is_wanted: fn(u32) -> Bool) -> Probe {
+  var at = @home(hash)
+  loop {
+    work += group_size
+    group = @groups.get(at) else break
+    var lanes = group.matches(hash)
+    while lanes != 0 {
+      lane = lanes.trailing_zeros()
+      position = group.positions[lane]
+      if is_wanted(position) { return Probe { at, lane, position } }
+      lanes &= lanes - 1
+    }
+
+    if not group.is_full() or group.largest_hash() > hash { break }
     at += 1
-    slot = @slot(at)
   }
 
-  while slot.hash == hash and not slot.is_empty() {
-    if is_wanted(slot.position) {
-      work += at - home + 1
-      return Probe { at, position: Int(slot.position) }
+  Probe { at, lane: 0, position: none }
+}
+
+// Adds a slot to the group `at`, where it belongs. Returns the group whose empty slot was used.
+pub inline fn Slots.insert(edit self, at: Size, slot: Slot, edit work: Int) -> ignorable Size {
+  tested claim @bits == old @bits and @remaining() == (old self).remaining()
+
+  if edit @groups.get(at) is some(group) and not group.is_full() {
+    group.push(slot)
+    work += group_size
+    return at
+  }
+
+  end = @insert_in_run(at, slot)
+  work += (end - at + 1) * group_size
+  end
+}
+
+// Each full group passes its largest hash on to the next.
+fn Slots.insert_in_run(edit self, start: Size, slot: Slot) -> Size {
+  tested claim @bits == old @bits and @remaining() == (old self).remaining()
+
+  hint.no_inline()
+  var carried = slot, at = start
+  loop {
+    if at == @groups.size { @groups.push(empty_group) }
+    edit group = @groups.at(at)
+    if not group.is_full() {
+      group.push(carried)
+      return at
+    }
+
+    largest = group.largest_hash()
+    if largest > carried.hash {
+      lane = group.lane_of(largest)
+      evicted = group.slot(lane)
+      group.set(lane, carried)
+      carried = evicted
     }
 
     at += 1
-    slot = @slot(at)
   }
-
-  work += at - home + 1
-  Probe { at, position: none }
 }
 
-// Adds a slot where a search ended, and shifts the rest of the run to make room.
-pub fn Slots.insert(edit self, start: Size, hash: u32, position: Position, edit work: Int) {
-  claim @bits == old @bits and @remaining() <= (old self).remaining() + 1
+// Empties the slot that a search found. It leaves no tombstone to slow later searches.
+pub inline fn Slots.remove(edit self, probe: Probe, edit work: Int) {
+  tested claim @bits == old @bits and @remaining() == (old self).remaining()
 
-  var carried = Slot { hash, position: u32(position) }, at = start
-  while at < @items.size and not carried.is_empty() {
-    swap(edit carried, edit @items.at(at))
-    at += 1
-  }
-
-  if not carried.is_empty() {
-    if at > @items.size { panic("a search ended past the array's end") }
-    @items.push(carried)
-    at += 1
-  }
-
-  work += at - start
+  edit group = @groups.at(probe.at)
+  was_full = group.is_full()
+  group.swap_remove(probe.lane)
+  work += group_size
+  if was_full { work += (@close_gap(probe.at) - probe.at) * group_size }
 }
 
-// Empties a slot, and shifts the rest of the run back toward their homes. So there are no
-// tombstones to slow later searches.
-pub fn Slots.remove(edit self, start: Size, edit work: Int) {
-  claim @bits == old @bits and @remaining() == (old self).remaining()
+// Each group of a run gives its smallest hash back to the one before, if that's no earlier than its
+// home. Returns the last group that was read.
+fn Slots.close_gap(edit self, start: Size) -> Size {
+  tested claim @bits == old @bits and @remaining() == (old self).remaining()
 
-  var hole = start
+  hint.no_inline()
+  var at = start + 1
   loop {
-    next = @slot(hole + 1)
-    if next.is_empty() or @home(next.hash) > hole { break }
-    @items.at(hole) = next
-    hole += 1
+    smallest = @groups.get(at)?.smallest_hash() else 0
+    if smallest == 0 or @home(smallest) >= at { return at }
+    edit group = @groups.at(at)
+    lane = group.lane_of(smallest)
+    slot = group.slot(lane)
+    was_full = group.is_full()
+    group.swap_remove(lane)
+    @groups.at(at - 1).push(slot)
+    if not was_full { return at }
+    at += 1
   }
-
-  @items.at(hole) = empty
-  work += hole - start + 2
 }
 
 // Records that an entry has moved.
-pub fn Slots.repoint(edit self, hash: u32, from: Position, to: Position, edit work: Int) {
-  claim @bits == old @bits and @remaining() == (old self).remaining()
+pub inline fn Slots.repoint(edit self, hash: Hash, from: u32, to: u32, edit work: Int) {
+  tested claim @bits == old @bits and @remaining() == (old self).remaining()
 
   probe = @find(hash, edit work, position => position == from)
   if probe.position is none { panic("an entry has no slot") }
-  @items.at(probe.at).position = u32(to)
+  @groups.at(probe.at).set(probe.lane, Slot { hash, position: to })
 }
 
-// Returns how many slots `move_front` has yet to pass.
-pub fn Slots.remaining(self) -> Int { @items.size - @front }
+// Returns how many homes `move_front` has yet to pass.
+pub fn Slots.remaining(self) -> Int { max(home_count(@bits) - @front, 0) }
 
-// Moves the next `count` slots to `target`, or all that remain if that's fewer. Returns a boundary:
-// `target` is now the place for every hash below it, and this array for the rest.
+// Moves the next `count` groups to `target`. The last home takes any groups that follow it. Returns
+// a boundary: `target` is now the place for every hash below it, and this array for the rest.
 //
 // Both arrays are in order of hash, so this reads one and writes the other from front to back.
 pub fn Slots.move_front(edit self, count: Size, edit target: Slots, edit work: Int) -> Int {
-  require count > 0
-  claim 0 <= @remaining() <= max((old self).remaining() - count, 0)
-  claim target.bits == old target.bits
+  require count > 0 and @groups.size >= home_count(@bits)
+  tested claim @remaining() <= max((old self).remaining() - count, 0)
+  tested claim target.bits == old target.bits
 
-  // A boundary can't come between equal hashes.
-  var end = min(@front + count, @items.size)
-  while not @slot(end).is_empty() and @slot(end).hash == @slot(end - 1).hash { end += 1 }
-
-  next = @slot(end)
-  boundary = min(end << (32 - @bits), if next.is_empty() { 1 << 32 } else { Int(next.hash) })
+  (end, boundary) = @cut_after(count, edit work)
 
   // The target needs a home for each hash below the boundary.
-  homes = boundary.ceil_div(1 << (32 - target.bits))
-  work += max(homes - target.items.size, 0)
-  target.items.grow_to(homes, empty)
+  homes = (boundary + (1 << target.shift()) - 1) >> target.shift()
+  work += max(homes - target.groups.size, 0) * group_size
+  target.groups.grow_to(homes, empty_group)
 
-  var to = 0
-  for start in @front..end by 64 {
-    var in_use = @in_use_bits(start, min(end - start, 64))
-    while in_use != 0 {
-      to = target.append(@items.at(start + in_use.trailing_zeros()), to, edit work) + 1
-      in_use &= in_use - 1
+  var reached = 0
+  for at in @front..end {
+    // Starting where the last group's keys ended saves walking a long run again for each key.
+    earliest = reached
+    group = @groups.at(at)
+    for lane in 0..group.count() {
+      slot = group.slot(lane)
+      var own_work = 0
+      reached =
+        max(reached, target.insert(max(target.home(slot.hash), earliest), slot, edit own_work))
+      work += own_work - group_size + 1
     }
   }
 
-  work += end - @front + 1
-  @items.free_passed(@front, end)
+  work += (end - @front) * group_size
+  @groups.free_passed(@front, end)
   @front = end
   boundary
 }
 
-// Returns a bit for each of `count` slots, which is set if it's in use. A branch on each slot would
-// often be mispredicted.
-inline fn Slots.in_use_bits(self, start: Size, count: Size) -> u64 {
-  var bits: u64 = 0
-  for at in reverse start..start + count { bits = (bits <<% 1) | u64(not @items.at(at).is_empty()) }
-  bits
-}
+// Returns where a move of `count` groups ends, and the boundary that it leaves.
+inline fn Slots.cut_after(self, count: Size, edit work: Int) -> (Size, Int) {
+  var end = @front + count
+  while end < home_count(@bits) {
+    last = @groups.at(end - 1)
+    if not last.is_full() { return (end, end << @shift()) }
 
-// Adds a slot that belongs after all the others, at `earliest` or later, and returns where it went.
-inline fn Slots.append(edit self, slot: Slot, earliest: Size, edit work: Int) -> Size {
-  start = max(@home(slot.hash), earliest)
-  var at = start
-  while not @slot(at).is_empty() { at += 1 }
-  if at == @items.size { @items.push(slot) } else { @items.at(at) = slot }
-  work += at - start + 1
-  at
+    // Some keys may have overflowed, and a boundary can't come between equal hashes.
+    work += group_size
+    next = @groups.at(end).smallest_hash()
+    if next == 0 { return (end, end << @shift()) }
+    if next > last.largest_hash() { return (end, min(end << @shift(), Int(next))) }
+    end += 1
+  }
+
+  (@groups.size, 1 << 32)
 }

@@ -1,0 +1,65 @@
+// Eight neighboring slots, which fill one cache line and are searched together.
+//
+// A slot holds a key's hash and the position of its entry. The slots in use come first.
+
+pub const group_size = 8
+
+// A hash of 0 marks an empty slot.
+pub type Hash = u32 where it > 0
+pub type Lane = Int where 0 <= it < group_size
+
+pub data Slot { hash: u32, position: u32 }
+
+pub type Group { pub readonly hashes: [u32; group_size], pub readonly positions: [u32; group_size] }
+
+pub const empty_group = Group { hashes: [0; group_size], positions: [0; group_size] }
+
+pub inline fn Group.slot(self, lane: Lane) -> Slot {
+  Slot { hash: @hashes[lane], position: @positions[lane] }
+}
+
+pub inline fn Group.set(edit self, lane: Lane, slot: Slot) {
+  @hashes[lane] = slot.hash
+  @positions[lane] = slot.position
+}
+
+// Returns a bit for each slot, which is set if it has this hash. That's one vector comparison. A
+// branch on each slot would often be mispredicted, and only after the wait for memory.
+pub inline fn Group.matches(self, hash: u32) -> u32 {
+  var lanes: u32 = 0
+  for lane in 0..group_size {
+    lanes |= if @hashes[lane] == hash { u32(1) << lane } else { 0 }
+  }
+
+  lanes
+}
+
+pub inline fn Group.is_full(self) -> Bool { @hashes[group_size - 1] != 0 }
+
+pub inline fn Group.count(self) -> Size { (@matches(0) | (1 << group_size)).trailing_zeros() }
+
+pub inline fn Group.largest_hash(self) -> u32 {
+  var largest: u32 = 0
+  for lane in 0..group_size { largest = max(largest, @hashes[lane]) }
+  largest
+}
+
+// Returns 0 if the group is empty. Subtracting 1 makes an empty slot's hash the largest.
+pub inline fn Group.smallest_hash(self) -> u32 {
+  var smallest = u32.max_value()
+  for lane in 0..group_size { smallest = min(smallest, @hashes[lane] -% 1) }
+  smallest +% 1
+}
+
+// Returns the first slot that has this hash, which has to be there.
+pub inline fn Group.lane_of(self, hash: u32) -> Lane { @matches(hash).trailing_zeros() }
+
+// The group mustn't be full.
+pub inline fn Group.push(edit self, slot: Slot) { @set(@lane_of(0), slot) }
+
+// Empties a slot, and moves the last one in use into its place.
+pub inline fn Group.swap_remove(edit self, lane: Lane) {
+  last = @count() - 1
+  @set(lane, @slot(last))
+  @set(last, Slot { hash: 0, position: 0 })
+}
