@@ -11,6 +11,7 @@ import ./parts/entries { Entries }
 import ./parts/group { Hash }
 import ./parts/hash { Hasher }
 import ./parts/index { Index, max_size }
+import ./parts/keys { ShortKey, max_short_size }
 import ./parts/slots { Probe }
 
 // The entries are kept in one list with no gaps, and the index's arrays hold their positions. So a
@@ -166,7 +167,12 @@ inline fn GradualMap.look_up(self, key: [u8], edit work: Int) -> Int? {
 }
 
 inline fn GradualMap.find(self, key: [u8], hash: Hash, edit work: Int) -> Probe {
-  @index.find(hash, edit work, position => @entries.key(position) == key)
+  if key.size > max_short_size {
+    return @index.find(hash, edit work, position => @entries.has_long_key(position, key))
+  }
+
+  short = ShortKey.new(key)
+  @index.find(hash, edit work, position => @entries.has_short_key(position, short))
 }
 
 // Does the call's share of a resize, and records all the work that the call did.

@@ -1,18 +1,21 @@
 // The map's keys and values, in one list with no gaps.
+import ./group { Hash }
 import ./hash { Hasher }
+import ./keys { ShortBytes, ShortKey, are_long_keys_equal, max_short_size }
 import ./long_keys { LongKeys, Place }
 import ./paged { Paged }
 
-// This is as many bytes as fit in an entry of 40.
-const max_short_size = 23
+// An entry takes half of a cache line. A short key is kept in it, which saves a cache miss. For a
+// long one, `bytes` has its size, its cell and its hash.
+type Entry { bytes: ShortBytes, short_size: u8, value: Int }
 
-type ShortSize = u8 where it <= max_short_size
+const long_mark = 0xff
 
-// A short key is kept in its entry, which saves a cache miss. A long one has its hash there, so
-// that moving the entry takes no longer for a huge key.
-type StoredKey = short(ShortSize, [u8; max_short_size]) | long(Place, u32)
+inline fn Entry.is_long(self) -> Bool { @short_size > max_short_size }
 
-type Entry { key: StoredKey, value: Int }
+inline fn Entry.place(self) -> Place {
+  Place { key_size: Int(@bytes.load_le64(0)), cell: @bytes.load_le32(8) }
+}
 
 pub type Entries { list: Paged<Entry>, long_keys: LongKeys }
 
@@ -21,31 +24,45 @@ pub fn Entries.new() -> Entries { Entries { list: Paged.new(), long_keys: LongKe
 pub inline fn Entries.size(self) -> Size { @list.size }
 
 pub inline fn Entries.key(self, position: Size) -> [u8] {
-  match @list.at(position).key {
-    :short(size, padded) => padded[..size]
-    :long(place, _) => @long_keys.key(place)
-  }
+  entry = @list.at(position)
+  if entry.is_long() { @long_keys.key(entry.place()) } else { entry.bytes[..entry.short_size] }
 }
 
-pub inline fn Entries.hash(self, position: Size, hasher: Hasher) -> u32 {
-  match @list.at(position).key {
-    :short(size, padded) => hasher.hash(padded[..size])
-    :long(_, hash) => hash
+pub inline fn Entries.has_short_key(self, position: Size, key: ShortKey) -> Bool {
+  entry = @list.at(position)
+  entry.short_size == key.size and key.is_stored_in(entry.bytes)
+}
+
+pub inline fn Entries.has_long_key(self, position: Size, key: [u8]) -> Bool {
+  entry = @list.at(position)
+  if not entry.is_long() or entry.place().key_size != key.size { return false }
+  are_long_keys_equal(key, @long_keys.key(Place { ..entry.place(), key_size: key.size }))
+}
+
+pub inline fn Entries.hash(self, position: Size, hasher: Hasher) -> Hash {
+  entry = @list.at(position)
+  if entry.is_long() {
+    entry.bytes.load_le32(12)
+  } else {
+    hasher.hash(entry.bytes[..entry.short_size])
   }
 }
 
 pub inline fn Entries.value(self, position: Size) -> edit Int { @list.at(position).value }
 
-pub fn Entries.push(edit self, key: [u8], hash: u32, value: Int) {
-  claim @size() == (old self).size() + 1
+pub inline fn Entries.push(edit self, key: [u8], hash: u32, value: Int) {
+  tested claim @size() == (old self).size() + 1
 
+  position = @list.size
+  @list.push(Entry { bytes: [0; max_short_size], short_size: long_mark, value })
+  edit entry = @list.at(position)
   if key.size <= max_short_size {
-    var padded = [u8(0); max_short_size]
-    padded[..key.size].copy_from(key)
-    @list.push(Entry { key: :short(u8(key.size), padded), value })
+    entry.short_size = u8(key.size)
+    ShortKey.new(key).store(edit entry.bytes)
   } else {
-    place = @long_keys.add(key, u32(@list.size))
-    @list.push(Entry { key: :long(place, hash), value })
+    entry.bytes.store_le64(0, u64(key.size))
+    entry.bytes.store_le32(8, @long_keys.add(key, u32(position)).cell)
+    entry.bytes.store_le32(12, hash)
   }
 }
 
@@ -53,15 +70,17 @@ pub fn Entries.push(edit self, key: [u8], hash: u32, value: Int) {
 // that an entry moves.
 pub fn Entries.swap_remove(edit self, position: Size) {
   require position < @size()
-  claim @size() == (old self).size() - 1
+  tested claim @size() == (old self).size() - 1
 
-  if @list.at(position).key is :long(gone, _) and @long_keys.swap_remove(gone) is some(owner) {
-    :long(moved, hash) = @list.at(owner).key else panic("a long key's owner has a short one")
-    @list.at(owner).key = :long(Place { ..moved, cell: gone.cell }, hash)
+  if @list.at(position).is_long() {
+    gone = @list.at(position).place()
+    if @long_keys.swap_remove(gone) is some(owner) {
+      @list.at(owner).bytes.store_le32(8, gone.cell)
+    }
   }
 
   @list.swap_remove(position)
-  if position < @list.size and @list.at(position).key is :long(place, _) {
-    @long_keys.set_owner(place, u32(position))
+  if position < @list.size and @list.at(position).is_long() {
+    @long_keys.set_owner(@list.at(position).place(), u32(position))
   }
 }

@@ -46,7 +46,7 @@ test "long keys don't take an allocation each" {
   expect allocating_calls < 50
 }
 
-test "an entry takes 40 bytes" {
-  entry = Entry { key: :long(Place { key_size: 24, cell: 0 }, 0), value: 0 }
-  expect sim.bytes_allocated(() => { expect List.filled(100, entry).size == 100 }) / 100 == 40
+test "an entry takes 32 bytes" {
+  entry = Entry { bytes: [0; max_short_size], short_size: 0, value: 0 }
+  expect sim.bytes_allocated(() => { expect List.filled(100, entry).size == 100 }) / 100 == 32
 }

@@ -1,5 +1,6 @@
 // Hashes a key as wyhash does, by wide multiplications. It isn't cryptographic.
 import ./group { Hash }
+import ./keys { ShortKey, block_start, max_four_block_size, max_short_size }
 
 pub type Hasher { left_mask: u64, right_mask: u64 }
 
@@ -17,25 +18,34 @@ pub fn Hasher.new(seed: u64) -> Hasher {
 }
 
 pub inline fn Hasher.hash(self, key: [u8]) -> Hash {
-  size = key.size
-  var state = @right_mask, left: u64 = 0, right: u64 = 0
+  if key.size <= max_short_size { @hash_short(ShortKey.new(key)) } else { @hash_long(key) }
+}
 
-  // The two words cover the last 16 bytes, or all of a shorter key, and may overlap.
-  if size > 16 {
-    for at in 0..size - 16 by 16 {
-      state = mix(key.load_le64(at) ^ @left_mask, key.load_le64(at + 8) ^ state)
-    }
+pub inline fn Hasher.hash_short(self, key: ShortKey) -> Hash {
+  ends = mix(key.first ^ @left_mask, key.last ^ @right_mask)
+  finish(ends ^ mix(key.middle ^ @right_mask, pi[1]), key.size)
+}
 
-    (left, right) = (key.load_le64(size - 16), key.load_le64(size - 8))
-  } else if size >= 8 {
-    (left, right) = (key.load_le64(0), key.load_le64(size - 8))
+pub inline fn Hasher.hash_long(self, key: [u8]) -> Hash {
+  require key.size > max_short_size
+
+  var state = @right_mask
+  if key.size <= max_four_block_size {
+    for block in 0..3 { state = @absorb(state, key, block_start(key.size, block)) }
   } else {
-    left = key.load_le64_padded()
+    for at in 0..key.size - 16 by 16 { state = @absorb(state, key, at) }
   }
 
-  // Linear probing suffers from any pattern that's left, so the result is mixed a second time.
-  mixed = mix(left ^ @left_mask, right ^ state)
-  max(u32(mix(mixed ^ u64(size), pi[0]) >> 32), 1)
+  finish(@absorb(state, key, key.size - 16), key.size)
+}
+
+inline fn Hasher.absorb(self, state: u64, key: [u8], at: Size) -> u64 {
+  mix(key.load_le64(at) ^ @left_mask, key.load_le64(at + 8) ^ state)
+}
+
+// Linear probing suffers from any pattern that's left, so the result is mixed a second time.
+inline fn finish(state: u64, key_size: Size) -> Hash {
+  max(u32(mix(state ^ u64(key_size), pi[0]) >> 32), 1)
 }
 
 inline fn mix(a: u64, b: u64) -> u64 { (a *% b) ^ a.mul_high(b) }

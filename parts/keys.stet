@@ -1,0 +1,76 @@
+// Reads and compares keys in a fixed number of overlapping pieces. A loop over a key's bytes would
+// end at a point that the processor can't predict.
+import masks
+
+// This is as many bytes as fit in an entry of 32.
+pub const max_short_size = 23
+
+// A long key of up to this size is covered by four blocks of 16 bytes.
+pub const max_four_block_size = 64
+
+pub type ShortSize = Int where 0 <= it <= max_short_size
+pub type ShortBytes = [u8; max_short_size]
+
+// Three words that cover a short key. Under eight bytes, each is the whole key, padded with zeros.
+pub type ShortKey {
+  pub readonly size: ShortSize,
+  pub readonly first: u64,
+  pub readonly middle: u64,
+  pub readonly last: u64,
+  last_at: Int where 0 <= it <= max_short_size - 8,
+}
+
+pub inline fn ShortKey.new(key: [u8]) -> ShortKey {
+  require key.size <= max_short_size
+
+  if key.size < 8 {
+    word = key.load_le64_padded()
+    return ShortKey { size: key.size, first: word, middle: word, last: word, last_at: 0 }
+  }
+
+  last_at = key.size - 8
+  ShortKey {
+    size: key.size,
+    first: key.load_le64(0),
+    middle: key.load_le64(last_at >> 1),
+    last: key.load_le64(last_at),
+    last_at,
+  }
+}
+
+pub inline fn ShortKey.store(self, edit bytes: ShortBytes) {
+  bytes.store_le64(0, @first)
+  bytes.store_le64(@last_at >> 1, @middle)
+  bytes.store_le64(@last_at, @last)
+}
+
+// Returns whether this is what a key of the same size stored.
+pub inline fn ShortKey.is_stored_in(self, bytes: ShortBytes) -> Bool {
+  first_change = @first ^ bytes.load_le64(0)
+  middle_change = @middle ^ bytes.load_le64(@last_at >> 1)
+  last_change = @last ^ bytes.load_le64(@last_at)
+  (first_change | middle_change | last_change) == 0
+}
+
+// Returns where a block of a long key begins. The last ones overlap, or are the same.
+pub inline fn block_start(key_size: Size, block: Size) -> Size {
+  require key_size > max_short_size and block < 4
+
+  min(16 * block, key_size - 16)
+}
+
+pub inline fn are_long_keys_equal(a: [u8], b: [u8]) -> Bool {
+  require a.size == b.size and a.size > max_short_size
+
+  if a.size > max_four_block_size { return a == b }
+  second = block_start(a.size, 1)
+  third = block_start(a.size, 2)
+  last = a.size - 16
+  same = masks.bitmask_x16(at => {
+    front_change = (a[at] ^ b[at]) | (a[second + at] ^ b[second + at])
+    back_change = (a[third + at] ^ b[third + at]) | (a[last + at] ^ b[last + at])
+    (front_change | back_change) == 0
+  })
+
+  same == 0xffff
+}
