@@ -8,13 +8,13 @@
 pub module
 
 import ./parts/entries { Entries }
-import ./parts/group { Hash }
+import ./parts/group { Hash, Slot }
 import ./parts/hash { Hasher }
 import ./parts/index { Index, max_size }
 import ./parts/keys { ShortKey, max_short_size }
 import ./parts/slots { Probe }
 
-// The entries are kept in one list with no gaps, and the index's arrays hold their positions. So a
+// The entries are kept in one list with no gaps, and the index's arrays say where each key is. So a
 // resize moves eight bytes for each key, and never touches a key or a value.
 pub type GradualMap {
   entries: Entries,
@@ -66,7 +66,7 @@ pub fn GradualMap.is_resizing(self) -> Bool { @index.is_resizing() }
 // Returns a key's value. It edits the map because it does its share of a resize.
 pub fn GradualMap.get(edit self, key: [u8]) -> Int? {
   var work = 0
-  value = @look_up(key, edit work)
+  value = @find(key, edit work).value
   @end_call(work)
   value
 }
@@ -75,42 +75,40 @@ pub fn GradualMap.get(edit self, key: [u8]) -> Int? {
 // count toward `most_work`.
 pub fn GradualMap.peek(self, key: [u8]) -> Int? {
   var work = 0
-  @look_up(key, edit work)
+  @find(key, edit work).value
 }
 
 // Sets a key's value, and returns the one that it replaced.
 pub fn GradualMap.put(edit self, key: [u8], value: Int) -> ignorable Int? fails Full {
   tested claim if fails { @size() == 1 << 31 and identical(self, old self) }
 
-  var work = 0, previous: Int? = none
-  hash = @hasher.hash(key)
-  probe = @find(key, hash, edit work)
-  if probe.position is some(position) {
-    previous = replace(edit @entries.value(position), value)
+  var work = 0
+  found = @find(key, edit work)
+  if found.probe.position is some(position) {
+    @entries.set_value(key.size, position, value)
   } else {
     if @entries.size() == max_size { fail Full {} }
-    @index.insert(hash, probe, edit work)
-    @entries.push(key, hash, value)
+    position = @entries.push(key, found.hash, value)
+    @index.insert(Slot { hash: found.hash, position }, found.probe, edit work)
   }
 
   @end_call(work)
-  previous
+  found.value
 }
 
 // Removes a key, and returns the value that it had.
 pub fn GradualMap.remove(edit self, key: [u8]) -> ignorable Int? {
-  var work = 0, removed: Int? = none
-  hash = @hasher.hash(key)
-  probe = @find(key, hash, edit work)
-  if probe.position is some(position) {
-    removed = @entries.value(position)
-    last_hash = @entries.hash(@entries.size() - 1, @hasher)
-    @index.swap_remove(hash, probe, last_hash, edit work)
-    @entries.swap_remove(position)
+  var work = 0
+  found = @find(key, edit work)
+  if found.probe.position is some(position) {
+    @index.remove(found.hash, found.probe, edit work)
+    @entries.swap_remove(key.size, position, @hasher, (hash, from, to) => {
+      @index.repoint(hash, from, to, edit work)
+    })
   }
 
   @end_call(work)
-  removed
+  found.value
 }
 
 // A scan's place in a map. It's eight bytes, and the map doesn't know of it, so it can be copied or
@@ -155,24 +153,32 @@ pub fn GradualMap.scan<E>(
   while bookmark.remaining > end {
     decreases bookmark.remaining
 
-    position = bookmark.remaining - 1
-    visit(@entries.key(position), @entries.value(position))
-    bookmark.remaining = position
+    @entries.visit(bookmark.remaining - 1, visit)
+    bookmark.remaining -= 1
   }
 }
 
-inline fn GradualMap.look_up(self, key: [u8], edit work: Int) -> Int? {
-  position = try @find(key, @hasher.hash(key), edit work).position
-  @entries.value(position)
-}
+type Found { hash: Hash, probe: Probe, value: Int? }
 
-inline fn GradualMap.find(self, key: [u8], hash: Hash, edit work: Int) -> Probe {
+// A slot doesn't say whether its key is short or long, or on which shelf. If another key's slot has
+// the same hash and position, this may find that one instead, which does as well.
+inline fn GradualMap.find(self, key: [u8], edit work: Int) -> Found {
   if key.size > max_short_size {
-    return @index.find(hash, edit work, position => @entries.has_long_key(position, key))
+    return @search(@hasher.hash_long(key), edit work, at => @entries.long_value(at, key))
   }
 
   short = ShortKey.new(key)
-  @index.find(hash, edit work, position => @entries.has_short_key(position, short))
+  @search(@hasher.hash_short(short), edit work, at => @entries.short_value(at, short))
+}
+
+inline fn GradualMap.search(self, hash: Hash, edit work: Int, value_at: fn(u32) -> Int?) -> Found {
+  var value: Int? = none
+  probe = @index.find(hash, edit work, position => {
+    value = value_at(position)
+    value is not none
+  })
+
+  Found { hash, probe, value }
 }
 
 // Does the call's share of a resize, and records all the work that the call did.

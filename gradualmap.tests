@@ -41,6 +41,31 @@ test "keys that have the same hash keep their own values" {
   expect map.get(first) is none and map.get(second) == 2
 }
 
+// Returns a short key and a long one whose hashes are the same.
+fn colliding_short_and_long_keys() -> (Text, Text) {
+  hasher = Hasher.new(0)
+  short_numbers = Map.of(List.filled_by(1 << 16, n => n), n => (hasher.hash("{n}"), n))
+  var n = 0
+  loop {
+    long = "a key that's too long to be short: {n}"
+    if short_numbers.get(hasher.hash(long)) is some(short) { return ("{short}", long) }
+    n += 1
+  }
+}
+
+// The short key's entry and the long key's cell are both number 0.
+test "a short key and a long one can have slots that are just alike" {
+  (short, long) = colliding_short_and_long_keys()
+  for (gone, kept) in [(short, long), (long, short)] {
+    var map = GradualMap.new()
+    map.put(short, short.size)
+    expect map.get(long) is none
+    map.put(long, long.size)
+    expect map.remove(gone) == gone.size
+    expect map.get(gone) is none and map.remove(kept) == kept.size and map.size() == 0
+  }
+}
+
 // One key in four is too long to be kept in its entry.
 fn key_for(n: Int) -> Text {
   if n % 4 == 0 { "a key that's too long to be short: {n}" } else { "key {n}" }

@@ -1,37 +1,65 @@
 import sim
 
+fn Entries.at(self, number: Size) -> (List<u8>, Int) {
+  var seen = (List<u8>(), 0)
+  @visit(number, (key, value) => { seen = (copy key, value) })
+  seen
+}
+
+fn Entries.value(self, position: u32, key: [u8]) -> Int? {
+  if key.size > max_short_size { return @long_value(position, key) }
+  @short_value(position, ShortKey.new(key))
+}
+
 test "a key of any size comes back as it was stored" {
   key = List.filled_by(each(0..50), at => u8(at * 5))
   var entries = Entries.new()
-  entries.push(key, 0, 1)
-  expect entries.key(0) == key
+  entries.push(key, 1, 7)
+  expect entries.at(0) == (key, 7)
+}
+
+// The padding after a stored key is zeros too. The last two sizes share a shelf and a low byte.
+test "keys of zeros are told apart by their sizes" {
+  sizes = [0, 1, 7, 8, 22, 23, 24, 25, 63, 64, 65, 255, 256, 257, 9300, 9300 + 256]
+  stored = sizes[each(0..sizes.size)]
+  var entries = Entries.new()
+  position = entries.push(List.filled(stored, u8(0)), 1, 7)
+  for size in sizes {
+    expect entries.value(position, List.filled(size, u8(0)))
+      == if size == stored { 7 } else { none }
+    expect entries.value(position + 1, List.filled(size, u8(0))) is none
+  }
 }
 
 // These keys are short or on one of a few shelves.
 type KeySize = Int where 20 <= it <= 32
 type Step = push(KeySize) | swap_remove(u8)
 
-test "it behaves like a List" (steps: List<Step>) {
+type Kept { key: List<u8>, value: Int, position: u32 }
+
+test "it behaves like a List, and reports each key whose position changes" (steps: List<Step>) {
   hasher = Hasher.new(0)
-  var entries = Entries.new(), model = List<(List<u8>, Int)>()
+  var entries = Entries.new(), model = List<Kept>()
   for value, step in steps {
     match step {
       :push(size) => {
-        key = List.filled_by(size, at => u8.wrap(value + at))
-        entries.push(key, hasher.hash(key), value)
-        model.push((key, value))
+        key = concat([u32(value).le_bytes(), List.filled_by(size - 4, at => u8.wrap(value + at))])
+        model.push(Kept { key, value, position: entries.push(key, hasher.hash(key), value) })
       }
       :swap_remove(pick) => if model.size > 0 {
-        position = Int(pick) % model.size
-        entries.swap_remove(position)
-        model.swap_remove(position)
+        gone = model.swap_remove(Int(pick) % model.size)
+        entries.swap_remove(gone.key.size, gone.position, hasher, (hash, from, to) => {
+          edit moved = model.first_where(kept => hasher.hash(kept.key) == hash) else panic("no key")
+          expect moved.position == from
+          moved.position = to
+        })
       }
     }
 
     expect entries.size() == model.size
-    for position, (key, expected) in model {
-      expect entries.key(position) == key and entries.value(position) == expected
-      expect entries.hash(position, hasher) == hasher.hash(key)
+    for number, kept in model {
+      expect entries.at(number) == (kept.key, kept.value)
+      expect entries.value(kept.position, kept.key) == kept.value
     }
   }
 }
@@ -40,7 +68,7 @@ test "long keys don't take an allocation each" {
   key = "k".repeat(36)
   var entries = Entries.new(), allocating_calls = 0
   for n in 0..10_000 {
-    if sim.bytes_allocated(() => entries.push(key, 0, n)) > 0 { allocating_calls += 1 }
+    if sim.bytes_allocated(() => { entries.push(key, 1, n) }) > 0 { allocating_calls += 1 }
   }
 
   expect allocating_calls < 50

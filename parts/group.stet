@@ -1,6 +1,6 @@
 // Eight neighboring slots, which fill one cache line and are searched together.
 //
-// A slot holds a key's hash and the position of its entry. The slots in use come first.
+// A slot holds a key's hash and its position. The slots in use come first.
 
 pub const group_size = 8
 

@@ -1,4 +1,4 @@
-// Finds an entry's position from its key's hash. It decides when to resize, and how fast.
+// Finds a key's position from its hash. It decides when to resize, and how fast.
 //
 // During a resize there are two arrays, and a boundary that rises through the hashes. A hash below
 // the boundary belongs to the new array, and any other to the old one. So a key is never in both,
@@ -56,36 +56,31 @@ pub inline fn Index.find(self, hash: Hash, edit work: Int, is_wanted: fn(u32) ->
   @array_for(hash).find(hash, edit work, is_wanted)
 }
 
-// Adds a slot for a new last entry, where a search for it failed.
-pub inline fn Index.insert(edit self, hash: Hash, probe: Probe, edit work: Int) {
+// Adds a slot where a search for it failed.
+pub inline fn Index.insert(edit self, slot: Slot, probe: Probe, edit work: Int) {
   require @size < max_size
   tested claim @size == old @size + 1
   tested claim if (old self).is_on_schedule() { @is_at_most_a_call_behind() }
 
-  position = u32(@size)
-  @array_for(hash).insert(probe.at, Slot { hash, position }, edit work)
+  @array_for(slot.hash).insert(probe.at, slot, edit work)
   @size += 1
 }
 
-// Removes the slot that a search found. The last entry, whose hash is `last_hash`, takes over its
-// position.
-pub inline fn Index.swap_remove(
-  edit self,
-  hash: Hash,
-  probe: Probe,
-  last_hash: Hash,
-  edit work: Int,
-) {
+// Removes the slot that a search found.
+pub inline fn Index.remove(edit self, hash: Hash, probe: Probe, edit work: Int) {
   tested claim @size == old @size - 1
   tested claim if (old self).is_on_schedule() { @is_at_most_a_call_behind() }
 
-  position = probe.position else panic("the search found nothing to remove")
   @array_for(hash).remove(probe, edit work)
   @size -= 1
-  last = u32(@size)
-  if position != last {
-    @array_for(last_hash).repoint(last_hash, last, position, edit work)
-  }
+}
+
+// Records that a key has a new position.
+pub inline fn Index.repoint(edit self, hash: Hash, from: u32, to: u32, edit work: Int) {
+  tested claim @size == old @size
+  tested claim if (old self).is_at_most_a_call_behind() { @is_at_most_a_call_behind() }
+
+  @array_for(hash).repoint(hash, from, to, edit work)
 }
 
 // Does one call's share of resizing. It has to follow each insertion and removal.

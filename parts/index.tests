@@ -48,7 +48,7 @@ fn Trial.insert(edit self) {
   hash = @next_hash()
   probe = @index.locate(hash, @model.size)
   expect probe.position is none
-  @index.insert(hash, probe, edit work)
+  @index.insert(Slot { hash, position: u32(@model.size) }, probe, edit work)
   @model.push(hash)
   @advance_and_check()
 }
@@ -57,7 +57,12 @@ fn Trial.remove(edit self) {
   var work = 0
   position = @rng.below(@model.size)
   hash = @model[position]
-  @index.swap_remove(hash, @index.locate(hash, position), @model[@model.size - 1], edit work)
+  @index.remove(hash, @index.locate(hash, position), edit work)
+  last = @model.size - 1
+  if position != last {
+    @index.repoint(@model[last], u32(last), u32(position), edit work)
+  }
+
   @model.swap_remove(position)
   @advance_and_check()
 }

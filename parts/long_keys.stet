@@ -1,34 +1,46 @@
-// Holds the keys that are too long to be kept in their entries.
+// Holds the keys that are too long to be kept in their entries, with their values.
 //
 // A List for each key would be simpler. But the allocator tidies up small blocks in batches, and
 // with millions of keys that made one removal take 35 ms. So keys of about the same size share a
 // shelf of equal cells, whose memory comes and goes in large pages.
+import ./group { Hash }
+import ./keys { are_long_keys_equal, max_short_size }
 
-// A cell begins with the position of the entry that owns it, as a u32.
-const header_size = 4
+// A cell has the value, the hash, the position of the entry that owns it, the low byte of the key's
+// size, and then the key.
+const value_at = 0
+const hash_at = 8
+const owner_at = 12
+const size_at = 16
+const header_size = 17
 
 // A page is no larger than this, unless it has only one cell.
 const page_size_bits = 17
 
-pub data Place { key_size: Size, cell: u32 }
+pub type LongSize = Size where it > max_short_size
+
+pub data Place { key_size: LongSize, cell: u32 }
+
+// The key that has moved from the cell `from` to fill a gap.
+pub data Moved { hash: Hash, owner: u32, from: u32 }
+
+type PageBits = Int where 0 <= it <= page_size_bits
 
 // The cells in use have no gaps between them, and a page has room for 2^page_bits of them.
-type Shelf { cell_size: Size, page_bits: Size, cell_count: Size = 0, pages: List<List<u8>> = [] }
+type Shelf { cell_size: Size, page_bits: PageBits, cell_count: u32 = 0, pages: List<List<u8>> = [] }
 
 pub type LongKeys { shelves: List<Shelf> }
 
 pub fn LongKeys.new() -> LongKeys { LongKeys { shelves: [] } }
 
-// There are four sizes of cell for each doubling: 5, 6, 7, 8, 10, 12, 14, 16, 20 and so on.
-fn cell_size_of(shelf: Size) -> Size { (5 + shelf % 4) << (shelf / 4) }
+// There are eight sizes of cell for each doubling: 36, 40, 44, and so on to 64, and then 72, 80.
+fn cell_size_of(shelf: Size) -> Size { (9 + shelf % 8) << (shelf / 8 + 2) }
 
 // Returns the first shelf whose cells are large enough.
-inline fn shelf_for(key_size: Size) -> Size {
-  require key_size > 0
-
+inline fn shelf_for(key_size: LongSize) -> Int {
   last_byte = header_size + key_size - 1
-  doublings = last_byte.bit_width() - 3
-  4 * doublings + (last_byte >> doublings) - 4
+  doublings = last_byte.bit_width() - 4
+  8 * doublings + (last_byte >> doublings) - 24
 }
 
 fn Shelf.new(number: Size) -> Shelf {
@@ -36,32 +48,72 @@ fn Shelf.new(number: Size) -> Shelf {
   Shelf { cell_size, page_bits: max(page_size_bits - (cell_size - 1).bit_width(), 0) }
 }
 
-inline fn Shelf.cell(self, number: Size) -> edit [u8] {
-  start = (number & ((1 << @page_bits) - 1)) * @cell_size
-  @pages[number >> @page_bits][start..start + @cell_size]
+inline fn Shelf.start_of(self, cell: u32) -> Int {
+  (Int(cell) & ((1 << @page_bits) - 1)) * @cell_size
 }
 
-pub inline fn LongKeys.key(self, place: Place) -> [u8] {
-  @shelves[shelf_for(place.key_size)].cell(place.cell)[header_size..header_size + place.key_size]
+// Returns a cell's header, and `key_size` bytes after it.
+inline fn Shelf.cell(self, cell: u32, key_size: Size = 0) -> edit [u8] {
+  start = @start_of(cell)
+  @pages[Int(cell) >> @page_bits][start..start + header_size + key_size]
 }
 
-pub fn LongKeys.set_owner(edit self, place: Place, owner: u32) {
-  @shelves[shelf_for(place.key_size)].cell(place.cell).store_le32(0, owner)
+inline fn LongKeys.cell(self, place: Place) -> edit [u8] {
+  @shelves[shelf_for(place.key_size)].cell(place.cell, place.key_size)
 }
 
-pub fn LongKeys.add(edit self, key: [u8], owner: u32) -> Place {
-  require key.size > 0
+pub inline fn LongKeys.key(self, place: Place) -> [u8] { @cell(place)[header_size..] }
+
+pub inline fn LongKeys.value(self, place: Place) -> Int {
+  Int.wrap(@cell(place).load_le64(value_at))
+}
+
+pub inline fn LongKeys.set_value(edit self, place: Place, value: Int) {
+  @cell(place).store_le64(value_at, u64.wrap(value))
+}
+
+pub inline fn LongKeys.owner(self, place: Place) -> u32 { @cell(place).load_le32(owner_at) }
+
+pub inline fn LongKeys.set_owner(edit self, place: Place, owner: u32) {
+  @cell(place).store_le32(owner_at, owner)
+}
+
+// Returns a cell's value if it has this key. The cell needn't exist.
+//
+// The low byte settles the size of a key of under 256 bytes. For a longer one, `size_of` gives the
+// size of an owner's key.
+pub inline fn LongKeys.value_if_equal(self, cell: u32, key: [u8], size_of: fn(u32) -> Int) -> Int? {
+  require key.size > max_short_size
+
+  shelf = try @shelves.get(shelf_for(key.size))
+  if cell >= shelf.cell_count { return none }
+  bytes = shelf.cell(cell, key.size)
+  if bytes[size_at] != u8.wrap(key.size) { return none }
+  if not are_long_keys_equal(key, bytes[header_size..]) { return none }
+  if key.size >= 256 and size_of(bytes.load_le32(owner_at)) != key.size { return none }
+  Int.wrap(bytes.load_le64(value_at))
+}
+
+// Returns the key's cell.
+pub fn LongKeys.add(edit self, key: [u8], hash: Hash, value: Int, owner: u32) -> u32 {
+  require key.size > max_short_size
 
   shelf_number = shelf_for(key.size)
   for number in @shelves.size..=shelf_number { @shelves.push(Shelf.new(number)) }
   edit shelf = @shelves[shelf_number]
-  place = Place { key_size: key.size, cell: u32(shelf.cell_count) }
-  shelf.push(key, owner)
-  place
+  cell = shelf.cell_count
+  shelf.push_blank()
+  edit bytes = shelf.cell(cell, key.size)
+  bytes.store_le64(value_at, u64.wrap(value))
+  bytes.store_le32(hash_at, hash)
+  bytes.store_le32(owner_at, owner)
+  bytes[size_at] = u8.wrap(key.size)
+  bytes[header_size..].copy_from(key)
+  cell
 }
 
-fn Shelf.push(edit self, key: [u8], owner: u32) {
-  number = @cell_count >> @page_bits
+inline fn Shelf.push_blank(edit self) {
+  number = Int(@cell_count) >> @page_bits
   if number == @pages.size {
     // The first page starts with one cell, so that a small map stays small.
     var page = List<u8>()
@@ -69,40 +121,41 @@ fn Shelf.push(edit self, key: [u8], owner: u32) {
     @pages.push(page)
   }
 
-  edit page = @pages[number]
-  page.put_le32(owner)
-  page.extend(key)
-  page.grow_by(@cell_size - header_size - key.size, 0)
+  @pages[number].grow_by(@cell_size, 0)
   @cell_count += 1
 }
 
-// Removes a key. If another key has moved into its cell, this returns that key's owner.
-pub fn LongKeys.swap_remove(edit self, place: Place) -> u32? {
+// Removes a key, and moves the last one on its shelf into its cell.
+pub inline fn LongKeys.swap_remove(edit self, place: Place) -> Moved? {
   @shelves[shelf_for(place.key_size)].swap_remove(place.cell)
 }
 
-fn Shelf.swap_remove(edit self, cell: Size) -> u32? {
+inline fn Shelf.swap_remove(edit self, cell: u32) -> Moved? {
   require cell < @cell_count
 
-  @cell_count -= 1
-  page = cell >> @page_bits
-  start = (cell - (page << @page_bits)) * @cell_size
-  last_page = @cell_count >> @page_bits
-  last_start = @pages[last_page].size - @cell_size
+  last = @cell_count - 1
+  header = @cell(last)
+  moved = Moved { hash: header.load_le32(hash_at), owner: header.load_le32(owner_at), from: last }
+
+  page = Int(cell) >> @page_bits
+  start = @start_of(cell)
+  last_page = Int(last) >> @page_bits
+  last_start = @start_of(last)
   size = @cell_size
   if page == last_page {
     @pages[page].copy_items(last_start, start, size)
   } else {
     @pages.edit_two(page, last_page, (edit to, edit from) => {
-      to[start..start + size].copy_from(from[last_start..])
+      to[start..start + size].copy_from(from[last_start..last_start + size])
     })
   }
 
   @pages[last_page].truncate(last_start)
+  @cell_count = last
 
   // An empty page stays until the one before it is half empty, as in a Paged.
   cells_per_page = 1 << @page_bits
-  @pages.truncate((@cell_count + cells_per_page / 2).ceil_div(cells_per_page))
+  @pages.truncate((Int(last) + (cells_per_page >> 1) + cells_per_page - 1) >> @page_bits)
 
-  if cell < @cell_count { @cell(cell).load_le32(0) } else { none }
+  if cell < last { moved } else { none }
 }

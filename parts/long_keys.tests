@@ -1,5 +1,5 @@
 test "a key gets the smallest cell that it fits" (large: u32) {
-  for key_size in List.filled_by(300, n => n + 1) + [Int(large) + 1] {
+  for key_size in List.filled_by(300, n => n + 24) + [Int(large) + 24] {
     shelf = shelf_for(key_size)
     expect cell_size_of(shelf) >= header_size + key_size
     expect shelf == 0 or cell_size_of(shelf - 1) < header_size + key_size
@@ -18,14 +18,19 @@ data Owner { key: List<u8>, place: Place }
 
 fn remove_owner(edit keys: LongKeys, edit owners: List<Owner>, position: Size) {
   gone = owners[position].place
-  if keys.swap_remove(gone) is some(moved) { owners[moved].place.cell = gone.cell }
+  if keys.swap_remove(gone) is some(moved) {
+    expect owners[moved.owner].place.cell == moved.from
+    owners[moved.owner].place.cell = gone.cell
+  }
+
   owners.swap_remove(position)
   if position < owners.size { keys.set_owner(owners[position].place, u32(position)) }
 }
 
 fn add_owner(edit keys: LongKeys, edit owners: List<Owner>, key_size: Size, mark: Int) {
   key = List.filled(key_size, u8.wrap(mark))
-  owners.push(Owner { key, place: keys.add(key, u32(owners.size)) })
+  cell = keys.add(key, 1, mark, u32(owners.size))
+  owners.push(Owner { key, place: Place { key_size, cell } })
 }
 
 test "each key keeps its bytes as others come and go" (steps: Steps) {

@@ -132,12 +132,12 @@ fn Slots.close_gap(edit self, start: Size) -> Size {
   }
 }
 
-// Records that an entry has moved.
+// Records that a key has a new position.
 pub inline fn Slots.repoint(edit self, hash: Hash, from: u32, to: u32, edit work: Int) {
   tested claim @bits == old @bits and @remaining() == (old self).remaining()
 
   probe = @find(hash, edit work, position => position == from)
-  if probe.position is none { panic("an entry has no slot") }
+  if probe.position is none { panic("a key has no slot") }
   @groups.at(probe.at).set(probe.lane, Slot { hash, position: to })
 }
 
