@@ -7,11 +7,12 @@
 
 pub module
 
+import hint
 import ./parts/entries { Entries }
-import ./parts/group { Hash, Slot }
+import ./parts/group { Hash, Slot, group_size }
 import ./parts/hash { Hasher }
 import ./parts/index { Index, max_size }
-import ./parts/keys { ShortKey, max_short_size }
+import ./parts/keys { ShortKey, max_four_block_size, max_short_size }
 import ./parts/slots { Probe }
 
 // The entries are kept in one list with no gaps, and the index's arrays say where each key is. So a
@@ -64,7 +65,17 @@ pub fn GradualMap.capacity(self) -> Size { @index.capacity() }
 pub fn GradualMap.is_resizing(self) -> Bool { @index.is_resizing() }
 
 // Returns a key's value. It edits the map because it does its share of a resize.
-pub fn GradualMap.get(edit self, key: [u8]) -> Int? {
+pub simd fn GradualMap.get(edit self, key: [u8]) -> Int? {
+  if not @is_resizing() and @glance(key) is some(found) {
+    @most_work = max(@most_work, group_size)
+    return found.value
+  }
+
+  @get_in_full(key)
+}
+
+simd fn GradualMap.get_in_full(edit self, key: [u8]) -> Int? {
+  hint.no_inline()
   var work = 0
   value = @find(key, edit work).value
   @end_call(work)
@@ -73,13 +84,13 @@ pub fn GradualMap.get(edit self, key: [u8]) -> Int? {
 
 // Returns a key's value, for code that can only read the map. It doesn't help with a resize, or
 // count toward `most_work`.
-pub fn GradualMap.peek(self, key: [u8]) -> Int? {
+pub simd fn GradualMap.peek(self, key: [u8]) -> Int? {
   var work = 0
   @find(key, edit work).value
 }
 
 // Sets a key's value, and returns the one that it replaced.
-pub fn GradualMap.put(edit self, key: [u8], value: Int) -> ignorable Int? fails Full {
+pub simd fn GradualMap.put(edit self, key: [u8], value: Int) -> ignorable Int? fails Full {
   tested claim if fails { @size() == 1 << 31 and identical(self, old self) }
 
   var work = 0
@@ -97,7 +108,7 @@ pub fn GradualMap.put(edit self, key: [u8], value: Int) -> ignorable Int? fails 
 }
 
 // Removes a key, and returns the value that it had.
-pub fn GradualMap.remove(edit self, key: [u8]) -> ignorable Int? {
+pub simd fn GradualMap.remove(edit self, key: [u8]) -> ignorable Int? {
   var work = 0
   found = @find(key, edit work)
   if found.probe.position is some(position) {
@@ -163,22 +174,47 @@ type Found { hash: Hash, probe: Probe, value: Int? }
 // A slot doesn't say whether its key is short or long, or on which shelf. If another key's slot has
 // the same hash and position, this may find that one instead, which does as well.
 inline fn GradualMap.find(self, key: [u8], edit work: Int) -> Found {
-  if key.size > max_short_size {
-    return @search(@hasher.hash_long(key), edit work, at => @entries.long_value(at, key))
+  if @glance(key) is some(found) {
+    work += group_size
+    return found
   }
 
-  short = ShortKey.new(key)
-  @search(@hasher.hash_short(short), edit work, at => @entries.short_value(at, short))
+  hint.cold_path()
+  (found, search_work) = @search(key)
+  work += search_work
+  found
 }
 
-inline fn GradualMap.search(self, hash: Hash, edit work: Int, value_at: fn(u32) -> Int?) -> Found {
+inline fn GradualMap.glance(self, key: [u8]) -> Found? {
+  if key.size <= max_short_size {
+    short = ShortKey.new(key)
+    return @glance_by(@hasher.hash_short(short), at => @entries.short_value(at, short))
+  }
+
+  if key.size > max_four_block_size { return none }
+  @glance_by(@hasher.hash_long(key), at => @entries.long_value(at, key))
+}
+
+inline fn GradualMap.glance_by(self, hash: Hash, value_at: fn(u32) -> Int?) -> Found? {
   var value: Int? = none
-  probe = @index.find(hash, edit work, position => {
+  probe = try @index.glance(hash, position => {
     value = value_at(position)
     value is not none
   })
 
   Found { hash, probe, value }
+}
+
+simd fn GradualMap.search(self, key: [u8]) -> (Found, Int) {
+  hint.no_inline()
+  var work = 0, value: Int? = none
+  hash = @hasher.hash(key)
+  probe = @index.find(hash, edit work, position => {
+    value = @entries.value(position, key)
+    value is not none
+  })
+
+  (Found { hash, probe, value }, work)
 }
 
 // Does the call's share of a resize, and records all the work that the call did.

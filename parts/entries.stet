@@ -12,7 +12,7 @@ import ./paged { Paged }
 // An entry takes half of a cache line. For a long key, `bytes` has its size and its cell.
 type Entry { bytes: ShortBytes, short_size: u8, value: Int }
 
-const long_mark = 0xff
+const blank_entry = Entry { bytes: [0; max_short_size], short_size: 0xff, value: 0 }
 const cell_at = 8
 
 inline fn Entry.is_long(self) -> Bool { @short_size > max_short_size }
@@ -49,6 +49,11 @@ pub inline fn Entries.long_value(self, position: u32, key: [u8]) -> Int? {
   @long_keys.value_if_equal(position, key, owner => @list.at(owner).place().key_size)
 }
 
+pub inline fn Entries.value(self, position: u32, key: [u8]) -> Int? {
+  if key.size > max_short_size { return @long_value(position, key) }
+  @short_value(position, ShortKey.new(key))
+}
+
 pub inline fn Entries.set_value(edit self, key_size: Size, position: u32, value: Int) {
   if key_size <= max_short_size {
     @list.at(position).value = value
@@ -62,10 +67,11 @@ pub inline fn Entries.push(edit self, key: [u8], hash: Hash, value: Int) -> igno
   tested claim @size() == (old self).size() + 1
 
   number = u32(@list.size)
-  @list.push(Entry { bytes: [0; max_short_size], short_size: long_mark, value })
+  @list.push(blank_entry)
   edit entry = @list.at(number)
   if key.size <= max_short_size {
     entry.short_size = u8(key.size)
+    entry.value = value
     ShortKey.new(key).store(edit entry.bytes)
     return number
   }

@@ -6,11 +6,6 @@ fn Entries.at(self, number: Size) -> (List<u8>, Int) {
   seen
 }
 
-fn Entries.value(self, position: u32, key: [u8]) -> Int? {
-  if key.size > max_short_size { return @long_value(position, key) }
-  @short_value(position, ShortKey.new(key))
-}
-
 test "a key of any size comes back as it was stored" {
   key = List.filled_by(each(0..50), at => u8(at * 5))
   var entries = Entries.new()

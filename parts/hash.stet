@@ -17,7 +17,7 @@ pub fn Hasher.new(seed: u64) -> Hasher {
   }
 }
 
-pub fn Hasher.hash(self, key: [u8]) -> Hash {
+pub inline fn Hasher.hash(self, key: [u8]) -> Hash {
   if key.size <= max_short_size { @hash_short(ShortKey.new(key)) } else { @hash_long(key) }
 }
 

@@ -56,6 +56,10 @@ pub inline fn Index.find(self, hash: Hash, edit work: Int, is_wanted: fn(u32) ->
   @array_for(hash).find(hash, edit work, is_wanted)
 }
 
+pub inline fn Index.glance(self, hash: Hash, is_wanted: fn(u32) -> Bool) -> Probe? {
+  @array_for(hash).glance(hash, is_wanted)
+}
+
 // Adds a slot where a search for it failed.
 pub inline fn Index.insert(edit self, slot: Slot, probe: Probe, edit work: Int) {
   require @size < max_size

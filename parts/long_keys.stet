@@ -25,9 +25,17 @@ pub data Place { key_size: LongSize, cell: u32 }
 pub data Moved { hash: Hash, owner: u32, from: u32 }
 
 type PageBits = Int where 0 <= it <= page_size_bits
+type Stride = Int where 0 <= it <= 1 << page_size_bits
 
 // The cells in use have no gaps between them, and a page has room for 2^page_bits of them.
-type Shelf { cell_size: Size, page_bits: PageBits, cell_count: u32 = 0, pages: List<List<u8>> = [] }
+// They're `stride` apart, which is 0 if a page has only one.
+type Shelf {
+  cell_size: Size,
+  page_bits: PageBits,
+  stride: Stride,
+  cell_count: u32 = 0,
+  pages: List<List<u8>> = [],
+}
 
 pub type LongKeys { shelves: List<Shelf> }
 
@@ -45,12 +53,11 @@ inline fn shelf_for(key_size: LongSize) -> Int {
 
 fn Shelf.new(number: Size) -> Shelf {
   cell_size = cell_size_of(number)
-  Shelf { cell_size, page_bits: max(page_size_bits - (cell_size - 1).bit_width(), 0) }
+  page_bits = max(page_size_bits - (cell_size - 1).bit_width(), 0)
+  Shelf { cell_size, page_bits, stride: if page_bits == 0 { 0 } else { cell_size } }
 }
 
-inline fn Shelf.start_of(self, cell: u32) -> Int {
-  (Int(cell) & ((1 << @page_bits) - 1)) * @cell_size
-}
+inline fn Shelf.start_of(self, cell: u32) -> Int { (Int(cell) & ((1 << @page_bits) - 1)) * @stride }
 
 // Returns a cell's header, and `key_size` bytes after it.
 inline fn Shelf.cell(self, cell: u32, key_size: Size = 0) -> edit [u8] {

@@ -13,6 +13,8 @@ import ./paged { Paged }
 // An array has 2^bits slots, apart from those that a run adds to its end.
 pub type Bits = Int where min_bits <= it <= max_bits
 
+type Shift = Int where 3 <= it <= 31
+
 pub const min_bits = 4
 pub const max_bits = 32
 
@@ -20,23 +22,38 @@ pub const max_bits = 32
 pub data Probe { at: Size, lane: Lane, position: u32? }
 
 // Groups past the end of `groups` count as empty. Those before `front` have moved to another array.
-pub type Slots { groups: Paged<Group>, pub readonly bits: Bits, front: Size = 0 }
+// A home has 2^shift hashes.
+pub type Slots { groups: Paged<Group>, pub readonly bits: Bits, shift: Shift, front: Size = 0 }
 
 fn home_count(bits: Bits) -> Size { (1 << bits) / group_size }
 
 pub fn Slots.new(bits: Bits) -> Slots {
   var groups = Paged<Group>.new()
   groups.grow_to(home_count(bits), empty_group)
-  Slots { groups, bits }
+  Slots { groups, bits, shift: 35 - bits }
 }
 
 // Makes an array that has no slots yet, for `move_front` to fill. It takes no time to clear.
-pub fn Slots.unfilled(bits: Bits) -> Slots { Slots { groups: Paged.new(home_count(bits)), bits } }
+pub fn Slots.unfilled(bits: Bits) -> Slots {
+  Slots { groups: Paged.new(home_count(bits)), bits, shift: 35 - bits }
+}
 
-// A home has 2^this hashes.
-inline fn Slots.shift(self) -> Size { 35 - @bits }
+inline fn Slots.home(self, hash: u32) -> Size { max(Int(hash) >> @shift, @front) }
 
-inline fn Slots.home(self, hash: u32) -> Size { max(Int(hash) >> @shift(), @front) }
+// Makes the first step of a search, which nearly always settles it: it tries the first slot in the
+// home group that has this hash. Returns none if it takes `find` to be sure.
+pub inline fn Slots.glance(self, hash: Hash, is_wanted: fn(u32) -> Bool) -> Probe? {
+  at = @home(hash)
+  group = @groups.at(at)
+  lanes = group.matches(hash)
+  if lanes == 0 {
+    return if group.is_full() { none } else { Probe { at, lane: 0, position: none } }
+  }
+
+  lane = lanes.trailing_zeros()
+  position = group.positions[lane]
+  if is_wanted(position) { Probe { at, lane, position } } else { none }
+}
 
 // Looks for a slot that has this hash, and a position that `is_wanted` accepts.
 pub inline fn Slots.find(self, hash: Hash, edit work: Int, is_wanted: fn(u32) -> Bool) -> Probe {
@@ -156,7 +173,7 @@ pub fn Slots.move_front(edit self, count: Size, edit target: Slots, edit work: I
   (end, boundary) = @cut_after(count, edit work)
 
   // The target needs a home for each hash below the boundary.
-  homes = (boundary + (1 << target.shift()) - 1) >> target.shift()
+  homes = (boundary + (1 << target.shift) - 1) >> target.shift
   work += max(homes - target.groups.size, 0) * group_size
   target.groups.grow_to(homes, empty_group)
 
@@ -185,13 +202,13 @@ inline fn Slots.cut_after(self, count: Size, edit work: Int) -> (Size, Int) {
   var end = @front + count
   while end < home_count(@bits) {
     last = @groups.at(end - 1)
-    if not last.is_full() { return (end, end << @shift()) }
+    if not last.is_full() { return (end, end << @shift) }
 
     // Some keys may have overflowed, and a boundary can't come between equal hashes.
     work += group_size
     next = @groups.at(end).smallest_hash()
-    if next == 0 { return (end, end << @shift()) }
-    if next > last.largest_hash() { return (end, min(end << @shift(), Int(next))) }
+    if next == 0 { return (end, end << @shift) }
+    if next > last.largest_hash() { return (end, min(end << @shift, Int(next))) }
     end += 1
   }
 
