@@ -65,9 +65,28 @@ pub fn GradualMap.capacity(self) -> Size { @index.capacity() }
 pub fn GradualMap.is_resizing(self) -> Bool { @index.is_resizing() }
 
 // Returns a key's value. It edits the map because it does its share of a resize.
-pub simd fn GradualMap.get(edit self, key: [u8]) -> Int? {
+pub inline fn GradualMap.get(edit self, key: [u8]) -> Int? {
+  // The fewer instructions a call has, the more calls can wait for memory at once. So each kind of
+  // key gets its own copy of the code.
+  if key.size <= max_short_size { @get_short(key) } else { @get_long(key) }
+}
+
+simd fn GradualMap.get_short(edit self, key: [u8]) -> Int? {
+  require key.size <= max_short_size
+
+  @get_at_a_glance(key)
+}
+
+simd fn GradualMap.get_long(edit self, key: [u8]) -> Int? {
+  require key.size > max_short_size
+
+  @get_at_a_glance(key)
+}
+
+inline fn GradualMap.get_at_a_glance(edit self, key: [u8]) -> Int? {
   if not @is_resizing() and @glance(key) is some(found) {
-    @most_work = max(@most_work, group_size)
+    // If the key is there, the call that put it did more work than this one.
+    if found.value is none { @most_work = max(@most_work, group_size) }
     return found.value
   }
 

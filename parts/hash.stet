@@ -23,7 +23,7 @@ pub inline fn Hasher.hash(self, key: [u8]) -> Hash {
 
 pub inline fn Hasher.hash_short(self, key: ShortKey) -> Hash {
   ends = mix(key.first ^ @left_mask, key.last ^ @right_mask)
-  finish(ends ^ mix(key.middle ^ @right_mask, pi[1]), key.size)
+  finish(mix(ends ^ u64(key.size), key.middle ^ @left_mask))
 }
 
 pub inline fn Hasher.hash_long(self, key: [u8]) -> Hash {
@@ -36,16 +36,15 @@ pub inline fn Hasher.hash_long(self, key: [u8]) -> Hash {
     for at in 0..key.size - 16 by 16 { state = @absorb(state, key, at) }
   }
 
-  finish(@absorb(state, key, key.size - 16), key.size)
+  finish(@absorb(state, key, key.size - 16) ^ u64(key.size))
 }
 
 inline fn Hasher.absorb(self, state: u64, key: [u8], at: Size) -> u64 {
   mix(key.load_le64(at) ^ @left_mask, key.load_le64(at + 8) ^ state)
 }
 
-// Linear probing suffers from any pattern that's left, so the result is mixed a second time.
-inline fn finish(state: u64, key_size: Size) -> Hash {
-  max(u32(mix(state ^ u64(key_size), pi[0]) >> 32), 1)
-}
+// Linear probing suffers from any pattern that's left, so every bit is spread into the top ones.
+// The low bit is set because 0 marks an empty slot.
+inline fn finish(state: u64) -> Hash { u32((state *% pi[0]) >> 32) | 1 }
 
 inline fn mix(a: u64, b: u64) -> u64 { (a *% b) ^ a.mul_high(b) }

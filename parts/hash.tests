@@ -17,7 +17,7 @@ test "another seed gives other hashes" {
   expect Hasher.new(0).hash(key) != Hasher.new(1).hash(key)
 }
 
-type Pattern = decimal | little_endian | big_endian | long_prefix | long_suffix
+type Pattern = decimal | little_endian | big_endian | long_prefix | long_suffix | middle
 
 fn key_like(pattern: Pattern, n: Size) -> List<u8> {
   match pattern {
@@ -25,6 +25,7 @@ fn key_like(pattern: Pattern, n: Size) -> List<u8> {
     :little_endian => u64(n).le_bytes().list()
     :big_endian => u64(n).be_bytes().list()
     :long_prefix => concat(["assets/textures/terrain/tile-{n}"])
+    :middle => concat(["trigger:{n.zero_pad(7)}:enabled"])
     :long_suffix => concat(["{n}/assets/textures/terrain/tile.png"])
   }
 }

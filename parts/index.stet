@@ -57,7 +57,7 @@ pub inline fn Index.find(self, hash: Hash, edit work: Int, is_wanted: fn(u32) ->
 }
 
 pub inline fn Index.glance(self, hash: Hash, is_wanted: fn(u32) -> Bool) -> Probe? {
-  @array_for(hash).glance(hash, is_wanted)
+  @array_for(hash).glance(hash, @is_resizing(), is_wanted)
 }
 
 // Adds a slot where a search for it failed.

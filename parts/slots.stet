@@ -42,8 +42,15 @@ inline fn Slots.home(self, hash: u32) -> Size { max(Int(hash) >> @shift, @front)
 
 // Makes the first step of a search, which nearly always settles it: it tries the first slot in the
 // home group that has this hash. Returns none if it takes `find` to be sure.
-pub inline fn Slots.glance(self, hash: Hash, is_wanted: fn(u32) -> Bool) -> Probe? {
-  at = @home(hash)
+//
+// `may_have_moved` has to be true if `move_front` has been called.
+pub inline fn Slots.glance(
+  self,
+  hash: Hash,
+  may_have_moved: Bool,
+  is_wanted: fn(u32) -> Bool,
+) -> Probe? {
+  at = if may_have_moved { @home(hash) } else { Int(hash) >> @shift }
   group = @groups.at(at)
   lanes = group.matches(hash)
   if lanes == 0 {
