@@ -160,16 +160,15 @@ test "most_work counts a call's own slots and its share of a resize, and never f
 
 test "no call does much work or allocates much, however large the map gets" {
   var map = GradualMap.new(), most_bytes = 0
-  for n in 0..40_000 {
+  for n in 0..80_000 {
     most_bytes = max(most_bytes, sim.bytes_allocated(() => { map.put(key_for(n), n) }))
   }
 
-  for n in 0..40_000 {
+  for n in 0..80_000 {
     most_bytes = max(most_bytes, sim.bytes_allocated(() => { map.remove(key_for(n)) }))
   }
 
-  // That's a page of entries and one of slots, or a page of long keys. The whole map takes over 2.5
-  // MB.
-  expect most_bytes < 200_000
+  // That's a page of slots, and one of entries or long keys. The whole map takes over 5 MB.
+  expect most_bytes < 400_000
   expect map.most_work < 200
 }

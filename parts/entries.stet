@@ -21,7 +21,11 @@ inline fn Entry.place(self) -> Place {
   Place { key_size: Int(@bytes.load_le64(0)), cell: @bytes.load_le32(cell_at) }
 }
 
-pub type Entries { list: Paged<Entry>, long_keys: LongKeys }
+// A page takes 256 KB. The allocator gets its first 32 MB of such blocks straight from the system,
+// and frees them one at a time. Smaller ones would be freed together, which took 4 ms.
+const page_bits = 13
+
+pub type Entries { list: Paged<Entry, page_bits>, long_keys: LongKeys }
 
 pub fn Entries.new() -> Entries { Entries { list: Paged.new(), long_keys: LongKeys.new() } }
 

@@ -14,8 +14,9 @@ const owner_at = 12
 const size_at = 16
 const header_size = 17
 
-// A page is no larger than this, unless it has only one cell.
-const page_size_bits = 17
+// A page is no larger than this, unless it has only one cell. It's over half as large, for the
+// reason that entries.stet gives.
+const page_size_bits = 18
 
 pub type LongSize = Size where it > max_short_size
 

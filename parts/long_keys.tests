@@ -7,7 +7,7 @@ test "a key gets the smallest cell that it fits" (large: u32) {
 }
 
 // The last three take 4 cells to a page, 2 and 1.
-const key_sizes: [Int; 6] = [24, 25, 28, 30_000, 60_000, 140_000]
+const key_sizes: [Int; 6] = [24, 25, 28, 60_000, 120_000, 280_000]
 
 type Pick = Int where 0 <= it < 6
 type Step = add(Pick) | remove(u8)
@@ -48,14 +48,14 @@ test "each key keeps its bytes as others come and go" (steps: Steps) {
 }
 
 test "keys move between pages, and the pages that they leave are freed" {
-  key_size = each(1000, 30_000, 60_000, 140_000)
+  key_size = each(1000, 60_000, 120_000, 280_000)
   var keys = LongKeys.new(), owners = List<Owner>()
-  for mark in 0..600_000 / key_size { add_owner(edit keys, edit owners, key_size, mark) }
+  for mark in 0..1_200_000 / key_size { add_owner(edit keys, edit owners, key_size, mark) }
   expect keys.shelves[shelf_for(key_size)].pages.size >= 4
   while owners.size > 0 {
     remove_owner(edit keys, edit owners, 0)
     if owners.first() is some(owner) { expect keys.key(owner.place) == owner.key }
   }
 
-  expect keys.shelves[shelf_for(key_size)].pages.size == if key_size > 65_536 { 0 } else { 1 }
+  expect keys.shelves[shelf_for(key_size)].pages.size == if key_size > 131_072 { 0 } else { 1 }
 }

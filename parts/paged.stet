@@ -3,34 +3,29 @@
 // A plain List copies all of its items when it outgrows its memory, and frees them all at once.
 // Both are pauses of the kind that the map exists to avoid.
 
-// With smaller pages the list of pages falls out of the cache, and the allocator was measured to
-// free them in batches that take milliseconds.
-const page_bits = 11
-const page_size = 1 << page_bits
-
-// Item i is on page i / page_size. The first page grows as any List does, so that a small list
-// stays small.
-pub type Paged<T: Owned> { pages: List<List<T>>, pub readonly size: Size }
+// A page has 2^page_bits items. It should take tens of kilobytes at least, or the list of pages
+// falls out of the cache. The first page grows as any List does, so that a small list stays small.
+pub type Paged<T: Owned, page_bits> { pages: List<List<T>>, pub readonly size: Size }
 
 // Makes an empty list, whose list of pages won't be copied before it has `expected_size` items.
-pub fn Paged.new(expected_size: Size = 0) -> Paged<T> {
+pub fn Paged.new(expected_size: Size = 0) -> Paged<T, page_bits> {
   var pages = List<List<T>>()
-  pages.reserve_exact(expected_size.ceil_div(page_size))
+  pages.reserve_exact(expected_size.ceil_div(1 << page_bits))
   Paged { pages, size: 0 }
 }
 
 // Returns an item that has to be there.
 pub inline fn Paged.at(self, index: Size) -> edit T {
-  @pages[index >> page_bits][index & (page_size - 1)]
+  @pages[index >> page_bits][index & ((1 << page_bits) - 1)]
 }
 
 // Returns an item, or none if the index is past the end or its page has been freed.
 pub inline fn Paged.get(self, index: Size) -> edit T? {
   edit page = try @pages.get(index >> page_bits)
-  page.get(index & (page_size - 1))
+  page.get(index & ((1 << page_bits) - 1))
 }
 
-pub fn Paged.push(edit self, take item: T) {
+pub inline fn Paged.push(edit self, take item: T) {
   claim @size == old @size + 1
 
   @open_page().push(item)
@@ -38,13 +33,13 @@ pub fn Paged.push(edit self, take item: T) {
 }
 
 // Adds copies of `item` until there are at least `size` items.
-pub fn Paged.grow_to<T: Owned + Copy>(edit self, size: Size, item: T) {
+pub fn Paged.grow_to<T: Owned + Copy, page_bits>(edit self, size: Size, item: T) {
   claim @size == max(size, old @size)
 
   while @size < size {
     decreases size - @size
 
-    count = min(size - @size, page_size - @size % page_size)
+    count = min(size - @size, (1 << page_bits) - @size % (1 << page_bits))
     @open_page().grow_by(count, item)
     @size += count
   }
@@ -55,7 +50,7 @@ inline fn Paged.open_page(edit self) -> edit List<T> {
   number = @size >> page_bits
   if number == @pages.size {
     var page = List<T>()
-    if number > 0 { page.reserve_exact(page_size) }
+    if number > 0 { page.reserve_exact(1 << page_bits) }
     @pages.push(page)
   }
 
@@ -63,7 +58,7 @@ inline fn Paged.open_page(edit self) -> edit List<T> {
 }
 
 // Removes an item, and moves the last one into its place.
-pub fn Paged.swap_remove(edit self, index: Size) {
+pub inline fn Paged.swap_remove(edit self, index: Size) {
   require index < @size
   claim @size == old @size - 1
 
@@ -74,7 +69,7 @@ pub fn Paged.swap_remove(edit self, index: Size) {
 
   // An empty page stays until the one before it is half empty. Otherwise a size that wavers at a
   // page's edge would allocate and free in every call.
-  if @size % page_size < page_size / 2 { @pages.truncate(number + 1) }
+  if @size % (1 << page_bits) < (1 << page_bits) / 2 { @pages.truncate(number + 1) }
 }
 
 // Frees the pages that a reader leaves behind as it goes from the index `from` to the index `to`.

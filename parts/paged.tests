@@ -1,10 +1,13 @@
 import sim
 
+const page_bits = 12
+const page_size = 1 << page_bits
+
 type Step = push(u8) | grow_by(u16) | swap_remove(u16) | remove_many(u16)
 type Steps = List<Step> where it.size <= 12
 
 test "it behaves like a List" (steps: Steps) {
-  var paged = Paged<Int>.new(), model = List<Int>()
+  var paged = Paged<Int, page_bits>.new(), model = List<Int>()
   for step in steps {
     match step {
       :push(count) => for _ in 0..Int(count) {
@@ -34,8 +37,8 @@ test "it behaves like a List" (steps: Steps) {
   expect paged.get(paged.size) is none
 }
 
-fn numbers(size: Size) -> Paged<Int> {
-  var paged = Paged<Int>.new()
+fn numbers(size: Size) -> Paged<Int, page_bits> {
+  var paged = Paged<Int, page_bits>.new()
   for n in 0..size { paged.push(n) }
   paged
 }

@@ -15,6 +15,10 @@ pub type Bits = Int where min_bits <= it <= max_bits
 
 type Shift = Int where 3 <= it <= 31
 
+// A page takes 64 KB. These pages are freed while the map grows, and if they were as large as the
+// entries', that would stop the allocator from getting those straight from the system.
+const page_bits = 10
+
 pub const min_bits = 4
 pub const max_bits = 32
 
@@ -23,12 +27,17 @@ pub data Probe { at: Size, lane: Lane, position: u32? }
 
 // Groups past the end of `groups` count as empty. Those before `front` have moved to another array.
 // A home has 2^shift hashes.
-pub type Slots { groups: Paged<Group>, pub readonly bits: Bits, shift: Shift, front: Size = 0 }
+pub type Slots {
+  groups: Paged<Group, page_bits>,
+  pub readonly bits: Bits,
+  shift: Shift,
+  front: Size = 0,
+}
 
 fn home_count(bits: Bits) -> Size { (1 << bits) / group_size }
 
 pub fn Slots.new(bits: Bits) -> Slots {
-  var groups = Paged<Group>.new()
+  var groups = Paged<Group, page_bits>.new()
   groups.grow_to(home_count(bits), empty_group)
   Slots { groups, bits, shift: 35 - bits }
 }
