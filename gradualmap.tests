@@ -150,10 +150,11 @@ test "most_work counts a call's own slots and its share of a resize, and never f
   map.put("ann", 1)
   expect map.most_work == 16
 
-  // The eighth key starts a resize, which reads 16 slots, clears 32 and fills 8.
+  // The eighth key starts a resize, which reads 16 slots and writes 32. Its own call reads 8 and
+  // writes 8.
   for n in 0..7 { map.put(key_for(n), n) }
   most = map.most_work
-  expect most >= 16 + 32 + 8
+  expect most >= 16 + 32 + 8 + 8
   _ = map.get("absent")
   expect map.most_work == most
 }

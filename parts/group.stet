@@ -63,3 +63,64 @@ pub inline fn Group.swap_remove(edit self, lane: Lane) {
   @set(lane, @slot(last))
   @set(last, Slot { hash: 0, position: 0 })
 }
+
+// Returns a bit for each slot that's in use and has a hash below `limit`.
+pub inline fn Group.lanes_below(self, limit: u32) -> u8 {
+  var lanes: u32 = 0
+  for lane in 0..group_size {
+    lanes |= if @hashes[lane] < limit { u32(1) << lane } else { 0 }
+  }
+
+  u8.wrap(lanes & ~@matches(0))
+}
+
+// For each set of lanes, this lists them in order, and is padded with `group_size`.
+const lane_lists: [[u8; group_size]; 256] = list_lanes()
+
+fn list_lanes() -> [[u8; group_size]; 256] {
+  var lists = [[u8(group_size); group_size]; 256]
+  for lanes in 0..256 {
+    var count = 0
+    for lane in 0..group_size {
+      if (lanes >> lane) & 1 == 1 {
+        lists[lanes][count] = u8(lane)
+        count += 1
+      }
+    }
+  }
+
+  lists
+}
+
+// Returns a group that has just these slots. Like `joined`, it compiles to a few vector shuffles.
+inline fn Group.only(self, lanes: u8) -> Group {
+  var hashes = [u32(0); group_size], positions = [u32(0); group_size]
+  for lane in 0..group_size {
+    from = lane_lists[lanes][lane]
+    hash = @hashes[from & 7]
+    hashes[lane] = if from < group_size { hash } else { 0 }
+    positions[lane] = @positions[from & 7]
+  }
+
+  Group { hashes, positions }
+}
+
+// Returns the slots whose hashes are below `limit`, and then the others.
+pub inline fn Group.split(self, limit: u32) -> (Group, Group) {
+  low = @lanes_below(limit)
+  (@only(low), @only(u8.wrap(~@matches(0)) ^ low))
+}
+
+// Returns a group with the slots of both, which have to fit.
+pub inline fn Group.joined(self, other: Group) -> Group {
+  count = u32(@count())
+  var hashes = @hashes, positions = @positions
+  for lane in 0..group_size {
+    from = (u32(lane) -% count) & 7
+    (hash, position) = (other.hashes[from], other.positions[from])
+    hashes[lane] = if u32(lane) < count { hashes[lane] } else { hash }
+    positions[lane] = if u32(lane) < count { positions[lane] } else { position }
+  }
+
+  Group { hashes, positions }
+}

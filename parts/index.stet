@@ -96,7 +96,7 @@ pub inline fn Index.advance(edit self, edit work: Int) {
 }
 
 // Returns the work that it did.
-fn Index.take_step(edit self) -> Int {
+simd fn Index.take_step(edit self) -> Int {
   tested claim @size == old @size
   tested claim if (old self).is_at_most_a_call_behind() { @is_on_schedule() }
 

@@ -108,7 +108,7 @@ pub inline fn Slots.insert(edit self, at: Size, slot: Slot, edit work: Int) -> i
 }
 
 // Each full group passes its largest hash on to the next.
-fn Slots.insert_in_run(edit self, start: Size, slot: Slot) -> Size {
+simd fn Slots.insert_in_run(edit self, start: Size, slot: Slot) -> Size {
   tested claim @bits == old @bits and @remaining() == (old self).remaining()
 
   hint.no_inline()
@@ -146,7 +146,7 @@ pub inline fn Slots.remove(edit self, probe: Probe, edit work: Int) {
 
 // Each group of a run gives its smallest hash back to the one before, if that's no earlier than its
 // home. Returns the last group that was read.
-fn Slots.close_gap(edit self, start: Size) -> Size {
+simd fn Slots.close_gap(edit self, start: Size) -> Size {
   tested claim @bits == old @bits and @remaining() == (old self).remaining()
 
   hint.no_inline()
@@ -181,36 +181,88 @@ pub fn Slots.remaining(self) -> Int { max(home_count(@bits) - @front, 0) }
 // a boundary: `target` is now the place for every hash below it, and this array for the rest.
 //
 // Both arrays are in order of hash, so this reads one and writes the other from front to back.
-pub fn Slots.move_front(edit self, count: Size, edit target: Slots, edit work: Int) -> Int {
+pub inline fn Slots.move_front(edit self, count: Size, edit target: Slots, edit work: Int) -> Int {
   require count > 0 and @groups.size >= home_count(@bits)
   tested claim @remaining() <= max((old self).remaining() - count, 0)
   tested claim target.bits == old target.bits
 
   (end, boundary) = @cut_after(count, edit work)
 
-  // The target needs a home for each hash below the boundary.
-  homes = (boundary + (1 << target.shift) - 1) >> target.shift
-  work += max(homes - target.groups.size, 0) * group_size
-  target.groups.grow_to(homes, empty_group)
-
-  var reached = 0
-  for at in @front..end {
-    // Starting where the last group's keys ended saves walking a long run again for each key.
-    earliest = reached
-    group = @groups.at(at)
-    for lane in 0..group.count() {
-      slot = group.slot(lane)
-      var own_work = 0
-      reached =
-        max(reached, target.insert(max(target.home(slot.hash), earliest), slot, edit own_work))
-      work += own_work - group_size + 1
-    }
+  var at = @front, reached = 0
+  while at < end {
+    moved = @move_whole(at, end, edit target, edit work)
+    if moved == 0 { reached = @move_each(at, reached, edit target, edit work) }
+    at += max(moved, 1)
   }
 
+  target.add_homes_below(boundary, edit work)
   work += (end - @front) * group_size
   @groups.free_passed(@front, end)
   @front = end
   boundary
+}
+
+// Splits a group into two new ones of `target`, or joins two into one, if no key has overflowed
+// into the old or the new. Returns how many groups it has moved, which is 0 if it can't.
+inline fn Slots.move_whole(self, at: Size, end: Size, edit target: Slots, edit work: Int) -> Size {
+  tested claim target.bits == old target.bits
+
+  lowest = at << @shift
+  if at >= home_count(@bits) or lowest != target.groups.size << target.shift { return 0 }
+  group = @groups.at(at)
+  if group.lanes_below(u32(lowest)) != 0 { return 0 }
+
+  if target.shift == @shift - 1 {
+    (low, high) = group.split(u32(lowest + (1 << target.shift)))
+    target.groups.push(low)
+    target.groups.push(high)
+    work += 2 * group_size
+    return 1
+  }
+
+  if target.shift != @shift + 1 or at + 1 == end { return 0 }
+  next = @groups.at(at + 1)
+  if group.count() + next.count() > group_size { return 0 }
+  target.groups.push(group.joined(next))
+  work += group_size
+  2
+}
+
+// Inserts a group's slots into `target`, at the group `earliest` or later, and returns the last one
+// that they reached. Starting there next time saves walking a long run again for each key.
+simd fn Slots.move_each(
+  self,
+  at: Size,
+  earliest: Size,
+  edit target: Slots,
+  edit work: Int,
+) -> Size {
+  tested claim target.bits == old target.bits
+
+  hint.no_inline()
+  target.add_homes_below(min((at + 1) << @shift, 1 << 32), edit work)
+  group = @groups.at(at)
+  var reached = earliest
+  for lane in 0..group.count() {
+    slot = group.slot(lane)
+    start = max(target.home(slot.hash), earliest)
+    var groups_work = 0
+    reached = max(reached, target.insert(start, slot, edit groups_work))
+
+    // Only one slot of the last group is written.
+    work += groups_work - group_size + 1
+  }
+
+  reached
+}
+
+inline fn Slots.add_homes_below(edit self, limit: Int, edit work: Int) {
+  tested claim @bits == old @bits
+
+  homes = (limit + (1 << @shift) - 1) >> @shift
+  if homes <= @groups.size { return }
+  work += (homes - @groups.size) * group_size
+  @groups.grow_to(homes, empty_group)
 }
 
 // Returns where a move of `count` groups ends, and the boundary that it leaves.

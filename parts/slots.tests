@@ -107,7 +107,15 @@ test "a move counts the slots that it reads, clears and fills" {
   var source = Slots.new(min_bits), target = Slots.unfilled(min_bits + 1), work = 0
   source.add(0x1000_0000, 0)
   expect source.move_front(1, edit target, edit work) == 0x8000_0000
-  expect work == 8 + 16 + 1
+  expect work == 8 + 16
+
+  // A key that has overflowed makes a group's keys move one at a time.
+  source = Slots.new(min_bits)
+  target = Slots.unfilled(min_bits + 1)
+  work = 0
+  for position in 0..9 { source.add(u32(position + 1) << 27, u32(position)) }
+  expect source.move_front(2, edit target, edit work) == 1 << 32
+  expect work == 16 + 32 + 1
 }
 
 test "a move frees the pages that it has passed" {
