@@ -2,7 +2,8 @@
 //
 // One map grows to two million keys, serves ten million mixed calls, and shrinks to a thousand
 // keys. Then two hundred maps live the same life with ten thousand keys, and end empty. The
-// argument `slowest` times each call instead, which takes as long as the call does.
+// argument `slowest` times each call instead, which takes as long as the call does. A number
+// spreads the paths over that many worlds, so that fewer of them begin alike.
 import gradualmap { Bookmark, GradualMap }
 import random
 
@@ -20,11 +21,13 @@ const folders: List<Text> = [
   "world/zones/north/dungeon/level_2/throne_room/lights/",
 ]
 
-fn add_key(edit bytes: List<u8>, id: Int) {
+fn add_key(edit bytes: List<u8>, id: Int, world_count: Int) {
   // The id is scrambled so that the processor can't predict the key's size.
   scrambled = (u64(id) *% 0x9e37_79b9_7f4a_7c15).swap_bytes() *% 0x9e37_79b9_7f4a_7c15
   pick = Int(scrambled >> 59)
+  start = bytes.size
   bytes.extend(if pick < 24 { kinds[pick % 8] } else { folders[pick % 4] })
+  if world_count > 1 and pick >= 24 { bytes.store_le32(start, u32(id % world_count)) }
   bytes.extend_number(1_000_000 + id, 10)
 }
 
@@ -38,6 +41,7 @@ type Game {
   map: GradualMap = GradualMap.new(),
   bookmark: Bookmark? = none,
   rng: random.Rng,
+  world_count: Int,
   live_ids: List<u32> = [],
   next_id: Int = 0,
   calls: List<Call> = [],
@@ -74,7 +78,7 @@ fn Tally.print(self, name: Str) {
 
 fn Game.plan(edit self, operation: Operation, id: Int) {
   start = @key_bytes.size
-  add_key(edit @key_bytes, id)
+  add_key(edit @key_bytes, id, @world_count)
   @calls.push(Call { operation, start, end: @key_bytes.size })
 }
 
@@ -154,12 +158,13 @@ fn Game.shrink(edit self, size: Size, edit tally: Tally) {
 fn main() {
   fresh = Tally { times_each_call: Env.args().any(arg => arg == "slowest") }
   var growing = copy fresh, serving = copy fresh, shrinking = copy fresh, small = copy fresh
-  var large = Game { rng: random.new(0) }
+  world_count = Env.args().filter_map(arg => arg.to_int()).first() else 1
+  var large = Game { rng: random.new(0), world_count }
   large.grow(2_000_000, edit growing)
   large.serve(10_000_000, edit serving)
   large.shrink(1000, edit shrinking)
   for seed in 1..=200 {
-    var game = Game { rng: random.new(seed) }
+    var game = Game { rng: random.new(seed), world_count }
     game.grow(10_000, edit small)
     game.serve(50_000, edit small)
     game.shrink(0, edit small)
