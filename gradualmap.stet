@@ -118,7 +118,7 @@ pub simd fn GradualMap.put(edit self, key: [u8], value: Int) -> ignorable Int? f
     @entries.set_value(key.size, position, value)
   } else {
     if @entries.size() == max_size { fail Full {} }
-    position = @entries.push(key, found.hash, value)
+    position = @entries.push(key, found.hash, value, @hasher)
     @index.insert(Slot { hash: found.hash, position }, found.probe, edit work)
   }
 
@@ -190,8 +190,8 @@ pub fn GradualMap.scan<E>(
 
 type Found { hash: Hash, probe: Probe, value: Int? }
 
-// A slot doesn't say whether its key is short or long, or on which shelf. If another key's slot has
-// the same hash and position, this may find that one instead, which does as well.
+// A slot doesn't say which shelf a key's cell is on. If another key's slot has the same hash and
+// position, this may find that one instead, which does as well.
 inline fn GradualMap.find(self, key: [u8], edit work: Int) -> Found {
   if @glance(key) is some(found) {
     work += group_size

@@ -41,33 +41,38 @@ test "keys that have the same hash keep their own values" {
   expect map.get(first) is none and map.get(second) == 2
 }
 
-// Returns a short key and a long one whose hashes are the same.
-fn colliding_short_and_long_keys() -> (Text, Text) {
+// Returns two keys of these sizes whose hashes are the same.
+fn colliding_keys_of_sizes(first_size: Size, second_size: Size) -> (Text, Text) {
   hasher = Hasher.new(0)
-  short_numbers = Map.of(List.filled_by(1 << 16, n => n), n => (hasher.hash("{n}"), n))
+  numbers = Map.of(List.filled_by(1 << 16, n => n), n => (hasher.hash(n.zero_pad(first_size)), n))
   var n = 0
   loop {
-    long = "a key that's too long to be short: {n}"
-    if short_numbers.get(hasher.hash(long)) is some(short) { return ("{short}", long) }
+    second = n.zero_pad(second_size)
+    if numbers.get(hasher.hash(second)) is some(m) { return (m.zero_pad(first_size), second) }
     n += 1
   }
 }
 
-// The short key's entry and the long key's cell are both number 0.
-test "a short key and a long one can have slots that are just alike" {
-  (short, long) = colliding_short_and_long_keys()
-  for (gone, kept) in [(short, long), (long, short)] {
+// In the last pair, each key is in the first cell of its own shelf, so their slots are just alike.
+test "keys that are kept in different ways can have the same hash" {
+  (first_size, second_size) = each((8, 40), (8, 70), (40, 70), (70, 100))
+  (first, second) = colliding_keys_of_sizes(first_size, second_size)
+  for (gone, kept) in [(first, second), (second, first)] {
     var map = GradualMap.new()
-    map.put(short, short.size)
-    expect map.get(long) is none
-    map.put(long, long.size)
+    map.put(first, first.size)
+    expect map.get(second) is none
+    map.put(second, second.size)
     expect map.remove(gone) == gone.size
     expect map.get(gone) is none and map.remove(kept) == kept.size and map.size() == 0
   }
 }
 
-// One key in four is too long to be kept in its entry.
+// One key in four is too long to be kept in its entry, and half of those need a cell.
 fn key_for(n: Int) -> Text {
+  if n % 8 == 0 {
+    return "a key that's too long to be short, and even too long to be split: {n}"
+  }
+
   if n % 4 == 0 { "a key that's too long to be short: {n}" } else { "key {n}" }
 }
 
@@ -160,16 +165,22 @@ test "most_work counts a call's own slots and its share of a resize, and never f
 }
 
 test "no call does much work or allocates much, however large the map gets" {
+  // A call may need a page of slots and one of entries, and with the longer keys one of cells too.
+  // The whole map takes over 4 MB.
+  (long, byte_limit) = each(
+    ("a key that's too long to be short: ", 400_000),
+    ("a key that needs a cell ".repeat(3), 600_000),
+  )
+  keys = List.filled_by(80_000, n => if n % 4 == 0 { "{long}{n}" } else { "key {n}" })
   var map = GradualMap.new(), most_bytes = 0
-  for n in 0..80_000 {
-    most_bytes = max(most_bytes, sim.bytes_allocated(() => { map.put(key_for(n), n) }))
+  for n, key in keys {
+    most_bytes = max(most_bytes, sim.bytes_allocated(() => { map.put(key, n) }))
   }
 
-  for n in 0..80_000 {
-    most_bytes = max(most_bytes, sim.bytes_allocated(() => { map.remove(key_for(n)) }))
+  for key in keys {
+    most_bytes = max(most_bytes, sim.bytes_allocated(() => { map.remove(key) }))
   }
 
-  // That's a page of slots, and one of entries or long keys. The whole map takes over 5 MB.
-  expect most_bytes < 400_000
+  expect most_bytes < byte_limit
   expect map.most_work < 200
 }

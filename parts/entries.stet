@@ -1,21 +1,29 @@
 // The map's keys and values, in one list with no gaps.
 //
-// A key's *position* is where a search finds it. For a short key that's the number of its entry,
-// and for a long one it's its cell, so either takes one read from memory. A long key's entry is
-// only there for scans.
+// A short key is kept in its entry. A long one is split if it can be, so that its entry has the end
+// of it, and names a prefix that it shares. Otherwise it's kept in a cell, and its entry is only
+// there for scans.
+//
+// A key's *position* is where a search finds it, in one read from memory. That's the number of its
+// entry, or else `first_cell` plus the number of its cell.
 import ./group { Hash }
 import ./hash { Hasher }
-import ./keys { ShortBytes, ShortKey, max_short_size }
+import ./keys { ShortBytes, ShortKey, max_four_block_size, max_short_size }
 import ./long_keys { LongKeys, Place }
 import ./paged { Paged }
+import ./prefixes { Prefixes }
 
-// An entry takes half of a cache line. For a long key, `bytes` has its size and its cell.
-type Entry { bytes: ShortBytes, short_size: u8, value: Int }
+const first_cell: u32 = 1 << 31
 
-const blank_entry = Entry { bytes: [0; max_short_size], short_size: 0xff, value: 0 }
+// An entry takes half of a cache line. `form` is a short key's size, or one of the two below. If
+// the key is in a cell, `bytes` has its size and its cell.
+type Entry { bytes: ShortBytes, form: u8, value: Int }
+
+const split_form: u8 = 0xfe
+const cell_form: u8 = 0xff
+
+const blank_entry = Entry { bytes: [0; max_short_size], form: cell_form, value: 0 }
 const cell_at = 8
-
-inline fn Entry.is_long(self) -> Bool { @short_size > max_short_size }
 
 inline fn Entry.place(self) -> Place {
   Place { key_size: Int(@bytes.load_le64(0)), cell: @bytes.load_le32(cell_at) }
@@ -25,20 +33,26 @@ inline fn Entry.place(self) -> Place {
 // and frees them one at a time. Smaller ones would be freed together, which took 4 ms.
 const page_bits = 13
 
-pub type Entries { list: Paged<Entry, page_bits>, long_keys: LongKeys }
+pub type Entries { list: Paged<Entry, page_bits>, prefixes: Prefixes, long_keys: LongKeys }
 
-pub fn Entries.new() -> Entries { Entries { list: Paged.new(), long_keys: LongKeys.new() } }
+pub fn Entries.new() -> Entries {
+  Entries { list: Paged.new(), prefixes: Prefixes.new(), long_keys: LongKeys.new() }
+}
 
 pub inline fn Entries.size(self) -> Size { @list.size }
 
 // Calls `visit` with an entry's key and value.
 pub inline fn Entries.visit<E>(self, number: Size, visit: fn([u8], Int) fails E) fails E {
   entry = @list.at(number)
-  if entry.is_long() {
+  if entry.form <= max_short_size {
+    visit(entry.bytes[..entry.form], entry.value)
+  } else if entry.form == split_form {
+    var buffer = [u8(0); max_four_block_size]
+    size = @prefixes.join(entry.bytes, edit buffer)
+    visit(buffer[..size], entry.value)
+  } else {
     place = entry.place()
     visit(@long_keys.key(place), @long_keys.value(place))
-  } else {
-    visit(entry.bytes[..entry.short_size], entry.value)
   }
 }
 
@@ -46,11 +60,21 @@ pub inline fn Entries.visit<E>(self, number: Size, visit: fn([u8], Int) fails E)
 // another size, and so mean nothing for this one.
 pub inline fn Entries.short_value(self, position: u32, key: ShortKey) -> Int? {
   entry = try @list.get(position)
-  if entry.short_size == key.size and key.is_stored_in(entry.bytes) { entry.value } else { none }
+  if entry.form == key.size and key.is_stored_in(entry.bytes) { entry.value } else { none }
 }
 
 pub inline fn Entries.long_value(self, position: u32, key: [u8]) -> Int? {
-  @long_keys.value_if_equal(position, key, owner => @list.at(owner).place().key_size)
+  if position >= first_cell {
+    cell = position - first_cell
+    return @long_keys.value_if_equal(cell, key, owner => @list.at(owner).place().key_size)
+  }
+
+  entry = try @list.get(position)
+  if entry.form == split_form and @prefixes.is_split_of(entry.bytes, key) {
+    entry.value
+  } else {
+    none
+  }
 }
 
 pub inline fn Entries.value(self, position: u32, key: [u8]) -> Int? {
@@ -59,31 +83,43 @@ pub inline fn Entries.value(self, position: u32, key: [u8]) -> Int? {
 }
 
 pub inline fn Entries.set_value(edit self, key_size: Size, position: u32, value: Int) {
-  if key_size <= max_short_size {
+  if position < first_cell {
     @list.at(position).value = value
   } else {
-    @long_keys.set_value(Place { key_size, cell: position }, value)
+    @long_keys.set_value(Place { key_size, cell: position - first_cell }, value)
   }
 }
 
 // Adds a last entry, and returns the key's position.
-pub inline fn Entries.push(edit self, key: [u8], hash: Hash, value: Int) -> ignorable u32 {
+pub inline fn Entries.push(
+  edit self,
+  key: [u8],
+  hash: Hash,
+  value: Int,
+  hasher: Hasher,
+) -> ignorable u32 {
+  require @size() < first_cell
   tested claim @size() == (old self).size() + 1
 
   number = u32(@list.size)
   @list.push(blank_entry)
   edit entry = @list.at(number)
+  entry.value = value
   if key.size <= max_short_size {
-    entry.short_size = u8(key.size)
-    entry.value = value
+    entry.form = u8(key.size)
     ShortKey.new(key).store(edit entry.bytes)
+    return number
+  }
+
+  if @prefixes.add(key, hasher, edit entry.bytes) {
+    entry.form = split_form
     return number
   }
 
   cell = @long_keys.add(key, hash, value, number)
   entry.bytes.store_le64(0, u64(key.size))
   entry.bytes.store_le32(cell_at, cell)
-  cell
+  first_cell + cell
 }
 
 // Removes a key, and moves the last entry into the place of its own. Scans rely on this being the
@@ -99,24 +135,37 @@ pub inline fn Entries.swap_remove(
   tested claim @size() == (old self).size() - 1
 
   var number = position
-  if key_size > max_short_size {
-    place = Place { key_size, cell: position }
+  if position >= first_cell {
+    place = Place { key_size, cell: position - first_cell }
     number = @long_keys.owner(place)
     if @long_keys.swap_remove(place) is some(moved) {
-      @list.at(moved.owner).bytes.store_le32(cell_at, position)
-      repoint(moved.hash, moved.from, position)
+      @list.at(moved.owner).bytes.store_le32(cell_at, place.cell)
+      repoint(moved.hash, first_cell + moved.from, position)
     }
+  } else if key_size > max_short_size {
+    @prefixes.remove(@list.at(number).bytes)
   }
 
   last = u32(@list.size - 1)
   if number != last {
     entry = @list.at(last)
-    if entry.is_long() {
+    if entry.form == cell_form {
       @long_keys.set_owner(entry.place(), number)
     } else {
-      repoint(hasher.hash_short(ShortKey.new(entry.bytes[..entry.short_size])), last, number)
+      repoint(@hash_of(entry, hasher), last, number)
     }
   }
 
   @list.swap_remove(number)
+}
+
+// Returns the hash of a key that has no cell.
+inline fn Entries.hash_of(self, entry: Entry, hasher: Hasher) -> Hash {
+  if entry.form <= max_short_size {
+    return hasher.hash_short(ShortKey.new(entry.bytes[..entry.form]))
+  }
+
+  var buffer = [u8(0); max_four_block_size]
+  size = @prefixes.join(entry.bytes, edit buffer)
+  hasher.hash_long(buffer[..size])
 }

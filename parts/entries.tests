@@ -1,5 +1,7 @@
 import sim
 
+const hasher = Hasher.new(0)
+
 fn Entries.at(self, number: Size) -> (List<u8>, Int) {
   var seen = (List<u8>(), 0)
   @visit(number, (key, value) => { seen = (copy key, value) })
@@ -7,9 +9,9 @@ fn Entries.at(self, number: Size) -> (List<u8>, Int) {
 }
 
 test "a key of any size comes back as it was stored" {
-  key = List.filled_by(each(0..50), at => u8(at * 5))
+  key = List.filled_by(each(0..80), at => u8(at * 3))
   var entries = Entries.new()
-  entries.push(key, 1, 7)
+  entries.push(key, 1, 7, hasher)
   expect entries.at(0) == (key, 7)
 }
 
@@ -18,7 +20,7 @@ test "keys of zeros are told apart by their sizes" {
   sizes = [0, 1, 7, 8, 22, 23, 24, 25, 63, 64, 65, 255, 256, 257, 9300, 9300 + 256]
   stored = sizes[each(0..sizes.size)]
   var entries = Entries.new()
-  position = entries.push(List.filled(stored, u8(0)), 1, 7)
+  position = entries.push(List.filled(stored, u8(0)), 1, 7, hasher)
   for size in sizes {
     expect entries.value(position, List.filled(size, u8(0)))
       == if size == stored { 7 } else { none }
@@ -26,20 +28,25 @@ test "keys of zeros are told apart by their sizes" {
   }
 }
 
-// These keys are short or on one of a few shelves.
+// These keys are short or split. With 40 more bytes they're split, or on one of a few shelves.
 type KeySize = Int where 20 <= it <= 32
-type Step = push(KeySize) | swap_remove(u8)
+type Step = push(KeySize, Bool) | swap_remove(u8)
 
 type Kept { key: List<u8>, value: Int, position: u32 }
 
 test "it behaves like a List, and reports each key whose position changes" (steps: List<Step>) {
-  hasher = Hasher.new(0)
   var entries = Entries.new(), model = List<Kept>()
   for value, step in steps {
     match step {
-      :push(size) => {
-        key = concat([u32(value).le_bytes(), List.filled_by(size - 4, at => u8.wrap(value + at))])
-        model.push(Kept { key, value, position: entries.push(key, hasher.hash(key), value) })
+      :push(size, has_folder) => {
+        folder = if has_folder { "folders/".repeat(5) } else { "" }
+        rest = List.filled_by(size - 4, at => u8.wrap(value + at))
+        key = concat([folder, u32(value).le_bytes(), rest])
+        model.push(Kept {
+          key,
+          value,
+          position: entries.push(key, hasher.hash(key), value, hasher),
+        })
       }
       :swap_remove(pick) => if model.size > 0 {
         gone = model.swap_remove(Int(pick) % model.size)
@@ -60,16 +67,16 @@ test "it behaves like a List, and reports each key whose position changes" (step
 }
 
 test "long keys don't take an allocation each" {
-  key = "k".repeat(36)
+  key = "k".repeat(each(36, 70))
   var entries = Entries.new(), allocating_calls = 0
   for n in 0..10_000 {
-    if sim.bytes_allocated(() => { entries.push(key, 1, n) }) > 0 { allocating_calls += 1 }
+    if sim.bytes_allocated(() => { entries.push(key, 1, n, hasher) }) > 0 { allocating_calls += 1 }
   }
 
   expect allocating_calls < 50
 }
 
 test "an entry takes 32 bytes" {
-  entry = Entry { bytes: [0; max_short_size], short_size: 0, value: 0 }
+  entry = Entry { bytes: [0; max_short_size], form: 0, value: 0 }
   expect sim.bytes_allocated(() => { expect List.filled(100, entry).size == 100 }) / 100 == 32
 }

@@ -1,4 +1,4 @@
-// Holds the keys that are too long to be kept in their entries, with their values.
+// Holds the long keys that can't be split to fit in their entries, with their values.
 //
 // A List for each key would be simpler. But the allocator tidies up small blocks in batches, and
 // with millions of keys that made one removal take 35 ms. So keys of about the same size share a

@@ -16,12 +16,15 @@ fn Plain.scan(edit self, limit: Size) -> List<(List<u8>, Int)> {
   @map.entry_list()[@remaining..start].reversed().map(entry => (entry.key, entry.value))
 }
 
-type Shape = game | any_size | nearly_equal
+type Shape = game | many_folders | any_size | nearly_equal
 
 fn key_for(shape: Shape, n: Size) -> List<u8> {
   match shape {
     :game if n % 4 == 0 => concat(["world/zones/north/", "props/".repeat(n % 5 + 2), "{n}"])
     :game => concat(["spawn_marker:"[n % 13..], "{1_000_000 + n}"])
+
+    // A large map has more of these folders than it keeps prefixes for.
+    :many_folders => concat(["{n % 7000}/", "props/".repeat(n % 5 + 4), "{n}"])
     :any_size => List.filled_by(n % 300, at => u8.wrap(at * (n / 300)))
 
     // These are zeros but for one byte, or none.

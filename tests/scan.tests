@@ -2,6 +2,10 @@ import gradualmap { Bookmark, GradualMap }
 import random
 
 fn key_for(n: Int) -> Text {
+  if n % 8 == 0 {
+    return "a key that's too long to be short, and even too long to be split: {n}"
+  }
+
   if n % 4 == 0 { "a key that's too long to be short: {n}" } else { "key {n}" }
 }
 
