@@ -166,12 +166,12 @@ test "most_work counts a call's own slots and its share of a resize, and never f
 
 test "no call does much work or allocates much, however large the map gets" {
   // A call may need a page of slots and one of entries, and with the longer keys one of cells too.
-  // The whole map takes over 4 MB.
+  // The whole map takes over 8 MB.
   (long, byte_limit) = each(
-    ("a key that's too long to be short: ", 400_000),
-    ("a key that needs a cell ".repeat(3), 600_000),
+    ("a key that's too long to be short: ", 650_000),
+    ("a key that needs a cell ".repeat(3), 850_000),
   )
-  keys = List.filled_by(80_000, n => if n % 4 == 0 { "{long}{n}" } else { "key {n}" })
+  keys = List.filled_by(160_000, n => if n % 4 == 0 { "{long}{n}" } else { "key {n}" })
   var map = GradualMap.new(), most_bytes = 0
   for n, key in keys {
     most_bytes = max(most_bytes, sim.bytes_allocated(() => { map.put(key, n) }))

@@ -29,9 +29,10 @@ inline fn Entry.place(self) -> Place {
   Place { key_size: Int(@bytes.load_le64(0)), cell: @bytes.load_le32(cell_at) }
 }
 
-// A page takes 256 KB. The allocator gets its first 32 MB of such blocks straight from the system,
-// and frees them one at a time. Smaller ones would be freed together, which took 4 ms.
-const page_bits = 13
+// A page takes 512 KB. The allocator gets its first 32 MB of such blocks straight from the system,
+// and frees them one at a time. With smaller pages it returned more memory at once, which took
+// 0.8 ms with 256 KB, and 4 ms with less.
+const page_bits = 14
 
 pub type Entries { list: Paged<Entry, page_bits>, prefixes: Prefixes, long_keys: LongKeys }
 
