@@ -50,7 +50,7 @@ Full is Shown {
 // Makes an empty map. If strangers choose the keys, pass a random seed, so that they can't work out
 // beforehand which keys collide.
 pub fn GradualMap.new(seed: u64 = 0) -> GradualMap {
-  tested claim result.size() == 0 and result.is_on_schedule()
+  claim result.size() == 0 and result.is_on_schedule()
 
   GradualMap { entries: Entries.new(), index: Index.new(), hasher: Hasher.new(seed) }
 }
@@ -110,7 +110,7 @@ pub simd fn GradualMap.peek(self, key: [u8]) -> Int? {
 
 // Sets a key's value, and returns the one that it replaced.
 pub simd fn GradualMap.put(edit self, key: [u8], value: Int) -> ignorable Int? fails Full {
-  tested claim if fails { @size() == 1 << 31 and identical(self, old self) }
+  claim if fails { @size() == 1 << 31 and identical(self, old self) }
 
   var work = 0
   found = @find(key, edit work)
@@ -154,7 +154,7 @@ pub fn Bookmark.is_done(self) -> Bool { @remaining == 0 }
 // A key that's added or removed meanwhile may or may not be visited. A key can only come twice if
 // another was removed before the scan had reached it.
 pub fn GradualMap.start_scan(self) -> Bookmark {
-  tested claim result.remaining == @size()
+  claim result.remaining == @size()
 
   Bookmark { remaining: @entries.size() }
 }
@@ -168,10 +168,10 @@ pub fn GradualMap.scan<E>(
   visit: fn([u8], Int) fails E,
 ) fails E {
   // A scan ends, however many keys are added between its installments.
-  tested claim if succeeds { bookmark.remaining <= max(old bookmark.remaining - limit, 0) }
+  claim if succeeds { bookmark.remaining <= max(old bookmark.remaining - limit, 0) }
 
   // It passes no more entries than it's asked to, so it doesn't end early.
-  tested claim bookmark.remaining >= min(old bookmark.remaining, @size()) - limit
+  claim bookmark.remaining >= min(old bookmark.remaining, @size()) - limit
 
   start = min(bookmark.remaining, @entries.size())
   end = max(start - limit, 0)

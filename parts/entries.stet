@@ -100,7 +100,7 @@ pub inline fn Entries.push(
   hasher: Hasher,
 ) -> ignorable u32 {
   require @size() < first_cell
-  tested claim @size() == (old self).size() + 1
+  claim @size() == (old self).size() + 1
 
   number = u32(@list.size)
   @list.push(blank_entry)
@@ -133,7 +133,7 @@ pub inline fn Entries.swap_remove(
   hasher: Hasher,
   repoint: fn(Hash, u32, u32),
 ) {
-  tested claim @size() == (old self).size() - 1
+  claim @size() == (old self).size() - 1
 
   var number = position
   if position >= first_cell {

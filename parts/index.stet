@@ -36,7 +36,7 @@ fn wanted_bits(bits: Bits, size: Size) -> Bits {
 // Returns the pace that ends a resize before the size can change by an eighth. That moves about
 // eight keys in a call. The new array could wait longer, but the old one is still taking keys.
 fn pace_for(group_count: Size, size: Size) -> Size {
-  tested claim result >= 1 and group_count <= result * max(size / 8, 1)
+  claim result >= 1 and group_count <= result * max(size / 8, 1)
 
   max(group_count.ceil_div(max(size / 8, 1)), 1)
 }
@@ -63,8 +63,8 @@ pub inline fn Index.glance(self, hash: Hash, is_wanted: fn(u32) -> Bool) -> Prob
 // Adds a slot where a search for it failed.
 pub inline fn Index.insert(edit self, slot: Slot, probe: Probe, edit work: Int) {
   require @size < max_size
-  tested claim @size == old @size + 1
-  tested claim if (old self).is_on_schedule() { @is_at_most_a_call_behind() }
+  claim @size == old @size + 1
+  claim if (old self).is_on_schedule() { @is_at_most_a_call_behind() }
 
   @array_for(slot.hash).insert(probe.at, slot, edit work)
   @size += 1
@@ -72,8 +72,8 @@ pub inline fn Index.insert(edit self, slot: Slot, probe: Probe, edit work: Int) 
 
 // Removes the slot that a search found.
 pub inline fn Index.remove(edit self, hash: Hash, probe: Probe, edit work: Int) {
-  tested claim @size == old @size - 1
-  tested claim if (old self).is_on_schedule() { @is_at_most_a_call_behind() }
+  claim @size == old @size - 1
+  claim if (old self).is_on_schedule() { @is_at_most_a_call_behind() }
 
   @array_for(hash).remove(probe, edit work)
   @size -= 1
@@ -81,24 +81,24 @@ pub inline fn Index.remove(edit self, hash: Hash, probe: Probe, edit work: Int) 
 
 // Records that a key has a new position.
 pub inline fn Index.repoint(edit self, hash: Hash, from: u32, to: u32, edit work: Int) {
-  tested claim @size == old @size
-  tested claim if (old self).is_at_most_a_call_behind() { @is_at_most_a_call_behind() }
+  claim @size == old @size
+  claim if (old self).is_at_most_a_call_behind() { @is_at_most_a_call_behind() }
 
   @array_for(hash).repoint(hash, from, to, edit work)
 }
 
 // Does one call's share of resizing. It has to follow each insertion and removal.
 pub inline fn Index.advance(edit self, edit work: Int) {
-  tested claim @size == old @size
-  tested claim if (old self).is_at_most_a_call_behind() { @is_on_schedule() }
+  claim @size == old @size
+  claim if (old self).is_at_most_a_call_behind() { @is_on_schedule() }
 
   if not @quiet_above < @size < @quiet_below { work += @take_step() }
 }
 
 // Returns the work that it did.
 simd fn Index.take_step(edit self) -> Int {
-  tested claim @size == old @size
-  tested claim if (old self).is_at_most_a_call_behind() { @is_on_schedule() }
+  claim @size == old @size
+  claim if (old self).is_at_most_a_call_behind() { @is_on_schedule() }
 
   hint.no_inline()
   var work = 0

@@ -94,7 +94,7 @@ pub inline fn Slots.find(self, hash: Hash, edit work: Int, is_wanted: fn(u32) ->
 
 // Adds a slot to the group `at`, where it belongs. Returns the group whose empty slot was used.
 pub inline fn Slots.insert(edit self, at: Size, slot: Slot, edit work: Int) -> ignorable Size {
-  tested claim @bits == old @bits and @remaining() == (old self).remaining()
+  claim @bits == old @bits and @remaining() == (old self).remaining()
 
   if edit @groups.get(at) is some(group) and not group.is_full() {
     group.push(slot)
@@ -109,7 +109,7 @@ pub inline fn Slots.insert(edit self, at: Size, slot: Slot, edit work: Int) -> i
 
 // Each full group passes its largest hash on to the next.
 simd fn Slots.insert_in_run(edit self, start: Size, slot: Slot) -> Size {
-  tested claim @bits == old @bits and @remaining() == (old self).remaining()
+  claim @bits == old @bits and @remaining() == (old self).remaining()
 
   hint.no_inline()
   var carried = slot, at = start
@@ -135,7 +135,7 @@ simd fn Slots.insert_in_run(edit self, start: Size, slot: Slot) -> Size {
 
 // Empties the slot that a search found. It leaves no tombstone to slow later searches.
 pub inline fn Slots.remove(edit self, probe: Probe, edit work: Int) {
-  tested claim @bits == old @bits and @remaining() == (old self).remaining()
+  claim @bits == old @bits and @remaining() == (old self).remaining()
 
   edit group = @groups.at(probe.at)
   was_full = group.is_full()
@@ -147,7 +147,7 @@ pub inline fn Slots.remove(edit self, probe: Probe, edit work: Int) {
 // Each group of a run gives its smallest hash back to the one before, if that's no earlier than its
 // home. Returns the last group that was read.
 simd fn Slots.close_gap(edit self, start: Size) -> Size {
-  tested claim @bits == old @bits and @remaining() == (old self).remaining()
+  claim @bits == old @bits and @remaining() == (old self).remaining()
 
   hint.no_inline()
   var at = start + 1
@@ -167,7 +167,7 @@ simd fn Slots.close_gap(edit self, start: Size) -> Size {
 
 // Records that a key has a new position.
 pub inline fn Slots.repoint(edit self, hash: Hash, from: u32, to: u32, edit work: Int) {
-  tested claim @bits == old @bits and @remaining() == (old self).remaining()
+  claim @bits == old @bits and @remaining() == (old self).remaining()
 
   probe = @find(hash, edit work, position => position == from)
   if probe.position is none { panic("a key has no slot") }
@@ -183,8 +183,8 @@ pub fn Slots.remaining(self) -> Int { max(home_count(@bits) - @front, 0) }
 // Both arrays are in order of hash, so this reads one and writes the other from front to back.
 pub inline fn Slots.move_front(edit self, count: Size, edit target: Slots, edit work: Int) -> Int {
   require count > 0 and @groups.size >= home_count(@bits)
-  tested claim @remaining() <= max((old self).remaining() - count, 0)
-  tested claim target.bits == old target.bits
+  claim @remaining() <= max((old self).remaining() - count, 0)
+  claim target.bits == old target.bits
 
   (end, boundary) = @cut_after(count, edit work)
 
@@ -205,7 +205,7 @@ pub inline fn Slots.move_front(edit self, count: Size, edit target: Slots, edit 
 // Splits a group into two new ones of `target`, or joins two into one, if no key has overflowed
 // into the old or the new. Returns how many groups it has moved, which is 0 if it can't.
 inline fn Slots.move_whole(self, at: Size, end: Size, edit target: Slots, edit work: Int) -> Size {
-  tested claim target.bits == old target.bits
+  claim target.bits == old target.bits
 
   lowest = at << @shift
   if at >= home_count(@bits) or lowest != target.groups.size << target.shift { return 0 }
@@ -237,7 +237,7 @@ simd fn Slots.move_each(
   edit target: Slots,
   edit work: Int,
 ) -> Size {
-  tested claim target.bits == old target.bits
+  claim target.bits == old target.bits
 
   hint.no_inline()
   target.add_homes_below(min((at + 1) << @shift, 1 << 32), edit work)
@@ -257,7 +257,7 @@ simd fn Slots.move_each(
 }
 
 inline fn Slots.add_homes_below(edit self, limit: Int, edit work: Int) {
-  tested claim @bits == old @bits
+  claim @bits == old @bits
 
   homes = (limit + (1 << @shift) - 1) >> @shift
   if homes <= @groups.size { return }
