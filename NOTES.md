@@ -4,10 +4,11 @@
 - **May a scan return a key twice?** The spec only says that it misses none. We allow a repeat, but
   only if a key that the scan hadn't reached yet was removed between two installments.
 - **What is "work"?** The spec gives no unit. We count the array slots that a call reads or writes,
-  and the entries that it hands to a scan. A key's length doesn't count, and nor does the time that
-  the allocator takes, or keeping the lists of pages, which have about one item for 4,096 slots.
+  mostly in whole groups of eight, and the entries that it hands to a scan. A key's length doesn't
+  count, and nor does the time that the allocator takes. Nor does keeping the lists of pages, which
+  have about one item for 8,192 slots, or the table of at most 4,096 shared beginnings.
 - **Should a shrinking map free its memory?** It does. But the allocator returns memory to the system
-  in batches, which pauses a call for about 1 ms with ten million keys, and 17 ms with 150 million.
+  in batches, which pauses a call for about 1 ms with ten million keys, and 19 ms with 150 million.
   Only keeping the memory would avoid that.
 
 ## Rules that must always hold
@@ -25,6 +26,8 @@
 - An array is full when it has half as many keys as slots. It then doubles, and it halves when it's
   a quarter full, down to 16 slots.
 - A resize ends within an eighth as many calls as there were keys when it began.
+- Shared beginnings are kept in the order that they come, and each until its last key goes. Their
+  table doesn't shrink, and takes under 400 KB.
 - A scan's order is unspecified. A `limit` of 0 visits nothing.
 - A bookmark is only good for the map that it came from. Nothing checks that.
 - A scan whose closure fails counts the whole installment as work, and a `put` that's refused counts

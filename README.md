@@ -31,7 +31,7 @@ fn main() {
 | `remove(key)` | Removes a key, and returns its value. |
 | `start_scan()` | Returns an eight-byte bookmark. You can have any number of them, and drop one at any time. |
 | `scan(edit bookmark, limit, visit)` | Visits up to `limit` more keys. If `visit` fails, the bookmark stays at that key. |
-| `most_work` | The most steps that one call has taken. A step is an array slot read or written, or a key scanned. |
+| `most_work` | The most steps that one call has taken. A step is an array slot read or written, or a key scanned. Slots are read eight at a time. |
 | `size()`, `capacity()`, `is_resizing()` | The number of keys, the number that fill the newest array, and whether there's an old one. |
 
 A scan visits every key that's in the map from its start to its finish, with the value that it has when it's visited. A key that's added or removed meanwhile may or may not be visited. **A key can come twice** if you remove one that the scan hasn't reached yet. Removing keys that it has already given you is safe from that.
@@ -45,18 +45,22 @@ These are for ten million keys of 15 bytes, on one core of a Xeon server. To rep
 
 | | Mean call | Slowest call | Standard Map's mean | Standard Map's slowest |
 |-|-:|-:|-:|-:|
-| `put` | 185 ns | 0.9 ms | 180 ns | 180 ms |
-| `get` | 160 ns | 1 ms | 210 ns | 0.5 ms |
-| `remove` | 360 ns | 1.1 ms | 255 ns | 25 ms |
+| `put` | 140 ns | 0.7 ms | 150 ns | 155 ms |
+| `get` | 90 ns | 0.1 ms | 125 ns | 0.1 ms |
+| `remove` | 215 ns | 1 ms | 260 ns | 16 ms |
 
-`most_work` was 137 there, and 144 at 150 million keys, so the slowest calls' time goes to the allocator and the operating system. On a map that fits in the cache, or with long keys, `put` and `remove` can take two or three times as long as the standard Map's. A key of up to 23 bytes takes 56 to 72 bytes in all as the map grows, and up to 104 before it shrinks.
+`most_work` was 176 there, and 230 at 150 million keys, so the slowest calls' time goes to the allocator and the operating system. On a map that fits in the cache, `remove` takes about half as long again as the standard Map's.
+
+bench/game.stet times a game's table of names and paths: one map of two million keys, and two hundred of ten thousand. Its 36 million calls and its scans take about 3 s, the slowest call takes about 0.4 ms, and the program peaks at 105 MB. If no paths begin alike, that's up to 3.6 s, 0.6 ms and 138 MB.
+
+A key of up to 23 bytes takes 48 to 64 bytes in all as the map grows, and up to 96 before it shrinks. So does a key of up to 64 bytes, if it differs from many others of its size only in its last 21, and not in its first 16. The map keeps one copy of up to 4,096 such beginnings. Any other key takes its own size and about 20 bytes more on top of that.
 
 Some pauses remain:
-- The allocator hands freed memory back to the system in batches. While 150 million keys (10 GB) were removed, eight calls took over 1.5 ms, and the slowest took 17 ms.
+- The allocator hands freed memory back to the system in batches. While 150 million keys (9 GB) were removed, seven calls took over 1.5 ms, and the slowest took 19 ms.
 - Copying or dropping a whole map is done all at once.
 
 ## How it works
-The entries are in one list with no gaps, and a scan goes down that list, so a resize doesn't concern it (parts/entries.stet). The arrays hold each key's hash and its entry's position, and are searched by linear probing (parts/slots.stet). They're kept in order of hash, so a resize is a boundary that rises through the hashes, and each key belongs to just one array (parts/index.stet). Memory comes and goes in pages, so no array is allocated, cleared or freed in one piece (parts/paged.stet).
+The entries are in one list with no gaps, and a scan goes down that list, so a resize doesn't concern it (parts/entries.stet). A long key is split into its end and a beginning that it shares (parts/prefixes.stet), or else kept in a cell of its own (parts/long_keys.stet). The arrays hold each key's hash and its entry's position, and are searched by linear probing, a cache line of eight slots at a time (parts/slots.stet). Those groups are kept in order of hash, so a resize is a boundary that rises through the hashes, and each key belongs to just one array (parts/index.stet). Memory comes and goes in pages, so no array is allocated, cleared or freed in one piece (parts/paged.stet).
 
 ## What's proved, and what's tested
 Proved, for any keys and any order of calls:
@@ -65,7 +69,7 @@ Proved, for any keys and any order of calls:
 - `put` only fails when there are 2^31 keys, and then changes nothing. No test gets that far.
 
 Only tested:
-- Each key has the value that was put last. The map is compared with the standard Map, and each part with a plain list, even with hashes that all collide.
+- Each key has the value that was put last. The map is compared with the standard Map, on keys of many sizes and shapes, and each part with a plain list, even with hashes that all collide.
 - A scan misses no key, and repeats one only as described above.
 - `most_work` counts what it should, and stays under 200 while the map grows to three million keys and shrinks again, apart from a scan's own keys. With keys of ordinary size, no call allocates more than a few pages.
 

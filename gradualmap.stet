@@ -38,7 +38,7 @@ pub spec fn GradualMap.is_on_schedule(self) -> Bool {
   @entries.size() == @index.size and @index.is_on_schedule()
 }
 
-// A map holds at most 2^31 keys, which take about 120 GB.
+// A map holds at most 2^31 keys, which take about 100 GB.
 pub data Full {}
 
 Full is Shown {
