@@ -7,7 +7,6 @@
 
 pub module
 
-import hint
 import ./parts/entries { Entries }
 import ./parts/group { Hash, Slot, group_size }
 import ./parts/hash { Hasher }
@@ -94,7 +93,6 @@ inline fn GradualMap.get_at_a_glance(edit self, key: [u8]) -> Int? {
 }
 
 simd fn GradualMap.get_in_full(edit self, key: [u8]) -> Int? {
-  hint.no_inline()
   var work = 0
   value = @find(key, edit work).value
   @end_call(work)
@@ -198,7 +196,6 @@ inline fn GradualMap.find(self, key: [u8], edit work: Int) -> Found {
     return found
   }
 
-  hint.cold_path()
   (found, search_work) = @search(key)
   work += search_work
   found
@@ -225,7 +222,6 @@ inline fn GradualMap.glance_by(self, hash: Hash, value_at: fn(u32) -> Int?) -> F
 }
 
 simd fn GradualMap.search(self, key: [u8]) -> (Found, Int) {
-  hint.no_inline()
   var work = 0, value: Int? = none
   hash = @hasher.hash(key)
   probe = @index.find(hash, edit work, position => {

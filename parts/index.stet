@@ -3,7 +3,6 @@
 // During a resize there are two arrays, and a boundary that rises through the hashes. A hash below
 // the boundary belongs to the new array, and any other to the old one. So a key is never in both,
 // and a search only looks in one.
-import hint
 import ./group { Hash, Slot }
 import ./slots { Bits, Probe, Slots, max_bits, min_bits }
 
@@ -100,7 +99,6 @@ simd fn Index.take_step(edit self) -> Int {
   claim @size == old @size
   claim if (old self).is_at_most_a_call_behind() { @is_on_schedule() }
 
-  hint.no_inline()
   var work = 0
   if @resize is none { @resize_if_due() }
   if edit @resize is some(resize) {

@@ -6,7 +6,6 @@
 // that reaches the end makes the array longer.
 //
 // Each method adds eight slots to `work` for each group that it reads or writes.
-import hint
 import ./group { Group, Hash, Lane, Slot, empty_group, group_size }
 import ./paged { Paged }
 
@@ -111,7 +110,6 @@ pub inline fn Slots.insert(edit self, at: Size, slot: Slot, edit work: Int) -> i
 simd fn Slots.insert_in_run(edit self, start: Size, slot: Slot) -> Size {
   claim @bits == old @bits and @remaining() == (old self).remaining()
 
-  hint.no_inline()
   var carried = slot, at = start
   loop {
     if at == @groups.size { @groups.push(empty_group) }
@@ -149,7 +147,6 @@ pub inline fn Slots.remove(edit self, probe: Probe, edit work: Int) {
 simd fn Slots.close_gap(edit self, start: Size) -> Size {
   claim @bits == old @bits and @remaining() == (old self).remaining()
 
-  hint.no_inline()
   var at = start + 1
   loop {
     smallest = @groups.get(at)?.smallest_hash() else 0
@@ -239,7 +236,6 @@ simd fn Slots.move_each(
 ) -> Size {
   claim target.bits == old target.bits
 
-  hint.no_inline()
   target.add_homes_below(min((at + 1) << @shift, 1 << 32), edit work)
   group = @groups.at(at)
   var reached = earliest
