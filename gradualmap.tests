@@ -67,6 +67,20 @@ test "keys that are kept in different ways can have the same hash" {
   }
 }
 
+test "keys that were chosen to collide under one seed are spread out by another" {
+  (known, other) = each((u64(0), u64(1)), (u64(1 << 40), u64(0)))
+  hasher = Hasher.new(known)
+  crowd = List.filled_by(100_000, n => "{n}").filter(key => hasher.hash(key) < 1 << 24)
+  var attacked = GradualMap.new(known), safe = GradualMap.new(other)
+  for key in crowd {
+    attacked.put(key, 0)
+    safe.put(key, 0)
+  }
+
+  expect attacked.most_work > crowd.size > 300
+  expect safe.most_work < 300
+}
+
 // One key in four is too long to be kept in its entry, and half of those need a cell.
 fn key_for(n: Int) -> Text {
   if n % 8 == 0 {

@@ -66,6 +66,17 @@ test "it behaves like a List, and reports each key whose position changes" (step
   }
 }
 
+// There are more folders than there's room for prefixes, so a prefix that leaked would show.
+test "removing a key releases its prefix, so later keys can still be split" {
+  var entries = Entries.new()
+  for folder in 0..5000 {
+    key = "{folder.zero_pad(20)}/{0.zero_pad(20)}"
+    position = entries.push(key, 1, folder, hasher)
+    expect entries.list.at(0).form == split_form
+    entries.swap_remove(key.size, position, hasher, (_, _, _) => {})
+  }
+}
+
 test "long keys don't take an allocation each" {
   key = "k".repeat(each(36, 70))
   var entries = Entries.new(), allocating_calls = 0

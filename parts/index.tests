@@ -38,17 +38,25 @@ fn Trial.next_hash(edit self) -> u32 {
   }
 }
 
+// It also checks that a glance either agrees with the search, or leaves it open.
 fn Index.locate(self, hash: u32, wanted: Size) -> Probe {
   var work = 0
-  @find(hash, edit work, position => position == u32(wanted))
+  probe = @find(hash, edit work, position => position == u32(wanted))
+  if @glance(hash, position => position == u32(wanted)) is some(glanced) { expect glanced == probe }
+  probe
+}
+
+// Adds a slot whose position is the next in turn.
+fn Index.add(edit self, hash: u32) {
+  var work = 0
+  probe = @locate(hash, @size)
+  expect probe.position is none
+  @insert(Slot { hash, position: u32(@size) }, probe, edit work)
 }
 
 fn Trial.insert(edit self) {
-  var work = 0
   hash = @next_hash()
-  probe = @index.locate(hash, @model.size)
-  expect probe.position is none
-  @index.insert(Slot { hash, position: u32(@model.size) }, probe, edit work)
+  @index.add(hash)
   @model.push(hash)
   @advance_and_check()
 }
@@ -98,4 +106,25 @@ test "a resize is spread over an eighth as many calls as there are keys" {
   while trial.model.size < 256 { trial.insert() }
   while trial.index.is_resizing() { trial.insert() }
   expect 256 + 28 <= trial.model.size < 256 + 32
+}
+
+test "a run is still found after the resize has freed the page that it overflowed from" {
+  // An array that 8,192 keys fill has two pages, and these hashes' home is the first's last group.
+  crowd = List.filled_by(100, n => u32((1 << 31) - 1 - n))
+  var index = Index.new(), work = 0, calls_within_run = 0
+  for hash in crowd + List.filled_by(8192 - crowd.size, n => (u32(n) *% 0x9e37_79b9) | 1) {
+    index.add(hash)
+    index.advance(edit work)
+  }
+
+  while index.resize is some(resize) {
+    if resize.source.remaining() <= 1024 and resize.boundary <= crowd[0] { calls_within_run += 1 }
+    for position, hash in crowd {
+      expect index.locate(hash, position).position == u32(position)
+    }
+
+    index.advance(edit work)
+  }
+
+  expect calls_within_run > 0
 }
