@@ -12,6 +12,7 @@ import ./parts/group { Hash, Slot, group_size }
 import ./parts/hash { Hasher }
 import ./parts/index { Index, max_size }
 import ./parts/keys { ShortKey, max_four_block_size, max_short_size }
+import ./parts/position { Position }
 import ./parts/slots { Probe }
 
 // The entries are kept in one list with no gaps, and the index's arrays say where each key is. So a
@@ -211,7 +212,7 @@ inline fn GradualMap.glance(self, key: [u8]) -> Found? {
   @glance_by(@hasher.hash_long(key), at => @entries.long_value(at, key))
 }
 
-inline fn GradualMap.glance_by(self, hash: Hash, value_at: fn(u32) -> Int?) -> Found? {
+inline fn GradualMap.glance_by(self, hash: Hash, value_at: fn(Position) -> Int?) -> Found? {
   var value: Int? = none
   probe = try @index.glance(hash, position => {
     value = value_at(position)

@@ -3,17 +3,13 @@
 // A short key is kept in its entry. A long one is split if it can be, so that its entry has the end
 // of it, and names a prefix that it shares. Otherwise it's kept in a cell, and its entry is only
 // there for scans.
-//
-// A key's *position* is where a search finds it, in one read from memory. That's the number of its
-// entry, or else `first_cell` plus the number of its cell.
 import ./group { Hash }
 import ./hash { Hasher }
 import ./keys { ShortBytes, ShortKey, max_four_block_size, max_short_size }
 import ./long_keys { LongKeys, Place }
 import ./paged { Paged }
+import ./position { Number, Position, max_count }
 import ./prefixes { Prefixes }
-
-const first_cell: u32 = 1 << 31
 
 // An entry takes half of a cache line. `form` is a short key's size, or one of the two below. If
 // the key is in a cell, `bytes` has its size and its cell.
@@ -59,35 +55,32 @@ pub inline fn Entries.visit<E>(self, number: Size, visit: fn([u8], Int) fails E)
 
 // These return the value at a position, if it has the key. The position may be that of a key of
 // another size, and so mean nothing for this one.
-pub inline fn Entries.short_value(self, position: u32, key: ShortKey) -> Int? {
-  entry = try @list.get(position)
+pub inline fn Entries.short_value(self, position: Position, key: ShortKey) -> Int? {
+  :entry(number) = position.location() else return none
+  entry = try @list.get(number)
   if entry.form == key.size and key.is_stored_in(entry.bytes) { entry.value } else { none }
 }
 
-pub inline fn Entries.long_value(self, position: u32, key: [u8]) -> Int? {
-  if position >= first_cell {
-    cell = position - first_cell
-    return @long_keys.value_if_equal(cell, key, owner => @list.at(owner).place().key_size)
-  }
-
-  entry = try @list.get(position)
-  if entry.form == split_form and @prefixes.is_split_of(entry.bytes, key) {
-    entry.value
-  } else {
-    none
+pub inline fn Entries.long_value(self, position: Position, key: [u8]) -> Int? {
+  match position.location() {
+    :cell(cell) => @long_keys.value_if_equal(cell, key, owner => @list.at(owner).place().key_size)
+    :entry(number) => {
+      entry = try @list.get(number)
+      has_key = entry.form == split_form and @prefixes.is_split_of(entry.bytes, key)
+      if has_key { entry.value } else { none }
+    }
   }
 }
 
-pub inline fn Entries.value(self, position: u32, key: [u8]) -> Int? {
+pub inline fn Entries.value(self, position: Position, key: [u8]) -> Int? {
   if key.size > max_short_size { return @long_value(position, key) }
   @short_value(position, ShortKey.new(key))
 }
 
-pub inline fn Entries.set_value(edit self, key_size: Size, position: u32, value: Int) {
-  if position < first_cell {
-    @list.at(position).value = value
-  } else {
-    @long_keys.set_value(Place { key_size, cell: position - first_cell }, value)
+pub inline fn Entries.set_value(edit self, key_size: Size, position: Position, value: Int) {
+  match position.location() {
+    :entry(number) => @list.at(number).value = value
+    :cell(cell) => @long_keys.set_value(Place { key_size, cell }, value)
   }
 }
 
@@ -98,8 +91,8 @@ pub inline fn Entries.push(
   hash: Hash,
   value: Int,
   hasher: Hasher,
-) -> ignorable u32 {
-  require @size() < first_cell
+) -> ignorable Position {
+  require @size() < max_count
   claim @size() == (old self).size() + 1
 
   number = u32(@list.size)
@@ -109,18 +102,18 @@ pub inline fn Entries.push(
   if key.size <= max_short_size {
     entry.form = u8(key.size)
     ShortKey.new(key).store(edit entry.bytes)
-    return number
+    return Position.of_entry(number)
   }
 
   if @prefixes.add(key, hasher, edit entry.bytes) {
     entry.form = split_form
-    return number
+    return Position.of_entry(number)
   }
 
   cell = @long_keys.add(key, hash, value, number)
   entry.bytes.store_le64(0, u64(key.size))
   entry.bytes.store_le32(cell_at, cell)
-  first_cell + cell
+  Position.of_cell(cell)
 }
 
 // Removes a key, and moves the last entry into the place of its own. Scans rely on this being the
@@ -129,22 +122,27 @@ pub inline fn Entries.push(
 pub inline fn Entries.swap_remove(
   edit self,
   key_size: Size,
-  position: u32,
+  position: Position,
   hasher: Hasher,
-  repoint: fn(Hash, u32, u32),
+  repoint: fn(Hash, Position, Position),
 ) {
   claim @size() == (old self).size() - 1
 
-  var number = position
-  if position >= first_cell {
-    place = Place { key_size, cell: position - first_cell }
-    number = @long_keys.owner(place)
-    if @long_keys.swap_remove(place) is some(moved) {
-      @list.at(moved.owner).bytes.store_le32(cell_at, place.cell)
-      repoint(moved.hash, first_cell + moved.from, position)
+  number: Number = match position.location() {
+    :entry(own) => {
+      if key_size > max_short_size { @prefixes.remove(@list.at(own).bytes) }
+      own
     }
-  } else if key_size > max_short_size {
-    @prefixes.remove(@list.at(number).bytes)
+    :cell(cell) => {
+      place = Place { key_size, cell }
+      owner = @long_keys.owner(place)
+      if @long_keys.swap_remove(place) is some(moved) {
+        @list.at(moved.owner).bytes.store_le32(cell_at, cell)
+        repoint(moved.hash, Position.of_cell(moved.from), position)
+      }
+
+      owner
+    }
   }
 
   last = u32(@list.size - 1)
@@ -153,7 +151,7 @@ pub inline fn Entries.swap_remove(
     if entry.form == cell_form {
       @long_keys.set_owner(entry.place(), number)
     } else {
-      repoint(@hash_of(entry, hasher), last, number)
+      repoint(@hash_of(entry, hasher), Position.of_entry(last), Position.of_entry(number))
     }
   }
 

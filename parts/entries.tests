@@ -32,7 +32,7 @@ test "keys of zeros are told apart by their sizes" {
 type KeySize = Int where 20 <= it <= 32
 type Step = push(KeySize, Bool) | swap_remove(u8)
 
-type Kept { key: List<u8>, value: Int, position: u32 }
+type Kept { key: List<u8>, value: Int, position: Position }
 
 test "it behaves like a List, and reports each key whose position changes" (steps: List<Step>) {
   var entries = Entries.new(), model = List<Kept>()

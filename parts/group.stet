@@ -1,6 +1,7 @@
 // Eight neighboring slots, which fill one cache line and are searched together.
 //
 // A slot holds a key's hash and its position. The slots in use come first.
+import ./position { Position }
 
 pub const group_size = 8
 
@@ -8,9 +9,12 @@ pub const group_size = 8
 pub type Hash = u32 where it > 0
 pub type Lane = Int where 0 <= it < group_size
 
-pub data Slot { hash: u32, position: u32 }
+pub data Slot { hash: u32, position: Position }
 
-pub type Group { pub readonly hashes: [u32; group_size], pub readonly positions: [u32; group_size] }
+pub type Group {
+  pub readonly hashes: [u32; group_size],
+  pub readonly positions: [Position; group_size],
+}
 
 pub const empty_group = Group { hashes: [0; group_size], positions: [0; group_size] }
 
@@ -94,7 +98,7 @@ fn list_lanes() -> [[u8; group_size]; 256] {
 
 // Returns a group that has just these slots. Like `joined`, it compiles to a few vector shuffles.
 inline fn Group.only(self, lanes: u8) -> Group {
-  var hashes = [u32(0); group_size], positions = [u32(0); group_size]
+  var hashes = [u32(0); group_size], positions = [Position(0); group_size]
   for lane in 0..group_size {
     from = lane_lists[lanes][lane]
     hash = @hashes[from & 7]

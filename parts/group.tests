@@ -1,7 +1,10 @@
 type Hashes = List<Hash> where it.size <= group_size
 
 fn slots_for(hashes: [Hash], first_position: Size) -> List<Slot> {
-  List.filled_by(hashes.size, at => Slot { hash: hashes[at], position: u32(first_position + at) })
+  List.filled_by(hashes.size, at => Slot {
+    hash: hashes[at],
+    position: Position(first_position + at),
+  })
 }
 
 fn group_of(slots: [Slot]) -> Group {
@@ -26,7 +29,7 @@ test "it knows its smallest and largest hashes" (hashes: Hashes) {
 test "a split sends each slot to its side, for every choice of sides" {
   sides = each(0..256)
   hashes = List.filled_by(each(0, 3, 8), lane => u32(0x7fff_ffff + ((sides >> lane) & 1)))
-  slots = List.filled_by(hashes.size, lane => Slot { hash: hashes[lane], position: u32(lane) })
+  slots = List.filled_by(hashes.size, lane => Slot { hash: hashes[lane], position: Position(lane) })
   (low, high) = group_of(slots).split(0x8000_0000)
   expect low.in_use() == slots.filter(slot => slot.hash < 0x8000_0000)
   expect high.in_use() == slots.filter(slot => slot.hash >= 0x8000_0000)

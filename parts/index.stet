@@ -4,6 +4,7 @@
 // the boundary belongs to the new array, and any other to the old one. So a key is never in both,
 // and a search only looks in one.
 import ./group { Hash, Slot }
+import ./position { Position }
 import ./slots { Bits, Probe, Slots, max_bits, min_bits }
 
 // A resize passes `pace` groups of the old array in each call.
@@ -51,11 +52,16 @@ inline fn Index.array_for(self, hash: Hash) -> edit Slots {
 }
 
 // The probe is only good until the index is next changed, which includes `advance`.
-pub inline fn Index.find(self, hash: Hash, edit work: Int, is_wanted: fn(u32) -> Bool) -> Probe {
+pub inline fn Index.find(
+  self,
+  hash: Hash,
+  edit work: Int,
+  is_wanted: fn(Position) -> Bool,
+) -> Probe {
   @array_for(hash).find(hash, edit work, is_wanted)
 }
 
-pub inline fn Index.glance(self, hash: Hash, is_wanted: fn(u32) -> Bool) -> Probe? {
+pub inline fn Index.glance(self, hash: Hash, is_wanted: fn(Position) -> Bool) -> Probe? {
   @array_for(hash).glance(hash, @is_resizing(), is_wanted)
 }
 
@@ -79,7 +85,7 @@ pub inline fn Index.remove(edit self, hash: Hash, probe: Probe, edit work: Int) 
 }
 
 // Records that a key has a new position.
-pub inline fn Index.repoint(edit self, hash: Hash, from: u32, to: u32, edit work: Int) {
+pub inline fn Index.repoint(edit self, hash: Hash, from: Position, to: Position, edit work: Int) {
   claim @size == old @size
   claim if (old self).is_at_most_a_call_behind() { @is_at_most_a_call_behind() }
 

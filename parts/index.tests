@@ -41,8 +41,11 @@ fn Trial.next_hash(edit self) -> u32 {
 // It also checks that a glance either agrees with the search, or leaves it open.
 fn Index.locate(self, hash: u32, wanted: Size) -> Probe {
   var work = 0
-  probe = @find(hash, edit work, position => position == u32(wanted))
-  if @glance(hash, position => position == u32(wanted)) is some(glanced) { expect glanced == probe }
+  probe = @find(hash, edit work, position => position == Position(wanted))
+  if @glance(hash, position => position == Position(wanted)) is some(glanced) {
+    expect glanced == probe
+  }
+
   probe
 }
 
@@ -51,7 +54,7 @@ fn Index.add(edit self, hash: u32) {
   var work = 0
   probe = @locate(hash, @size)
   expect probe.position is none
-  @insert(Slot { hash, position: u32(@size) }, probe, edit work)
+  @insert(Slot { hash, position: Position(@size) }, probe, edit work)
 }
 
 fn Trial.insert(edit self) {
@@ -68,7 +71,7 @@ fn Trial.remove(edit self) {
   @index.remove(hash, @index.locate(hash, position), edit work)
   last = @model.size - 1
   if position != last {
-    @index.repoint(@model[last], u32(last), u32(position), edit work)
+    @index.repoint(@model[last], Position(last), Position(position), edit work)
   }
 
   @model.swap_remove(position)
@@ -82,7 +85,7 @@ fn Trial.advance_and_check(edit self) {
   expect @index.size < @index.capacity()
   if @index.is_resizing() or @model.size % 16 == 0 {
     for position, hash in @model {
-      expect @index.locate(hash, position).position == u32(position)
+      expect @index.locate(hash, position).position == Position(position)
     }
   }
 }
@@ -120,7 +123,7 @@ test "a run is still found after the resize has freed the page that it overflowe
   while index.resize is some(resize) {
     if resize.source.remaining() <= 1024 and resize.boundary <= crowd[0] { calls_within_run += 1 }
     for position, hash in crowd {
-      expect index.locate(hash, position).position == u32(position)
+      expect index.locate(hash, position).position == Position(position)
     }
 
     index.advance(edit work)

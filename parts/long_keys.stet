@@ -5,8 +5,9 @@
 // shelf of equal cells, whose memory comes and goes in large pages.
 import ./group { Hash }
 import ./keys { are_long_keys_equal, max_short_size }
+import ./position { Number }
 
-// A cell has the value, the hash, the position of the entry that owns it, the low byte of the key's
+// A cell has the value, the hash, the number of the entry that owns it, the low byte of the key's
 // size, and then the key.
 const value_at = 0
 const hash_at = 8
@@ -20,10 +21,10 @@ const page_size_bits = 18
 
 pub type LongSize = Size where it > max_short_size
 
-pub data Place { key_size: LongSize, cell: u32 }
+pub data Place { key_size: LongSize, cell: Number }
 
 // The key that has moved from the cell `from` to fill a gap.
-pub data Moved { hash: Hash, owner: u32, from: u32 }
+pub data Moved { hash: Hash, owner: Number, from: Number }
 
 type PageBits = Int where 0 <= it <= page_size_bits
 type Stride = Int where 0 <= it <= 1 << page_size_bits
@@ -58,10 +59,12 @@ fn Shelf.new(number: Size) -> Shelf {
   Shelf { cell_size, page_bits, stride: if page_bits == 0 { 0 } else { cell_size } }
 }
 
-inline fn Shelf.start_of(self, cell: u32) -> Int { (Int(cell) & ((1 << @page_bits) - 1)) * @stride }
+inline fn Shelf.start_of(self, cell: Number) -> Int {
+  (Int(cell) & ((1 << @page_bits) - 1)) * @stride
+}
 
 // Returns a cell's header, and `key_size` bytes after it.
-inline fn Shelf.cell(self, cell: u32, key_size: Size = 0) -> edit [u8] {
+inline fn Shelf.cell(self, cell: Number, key_size: Size = 0) -> edit [u8] {
   start = @start_of(cell)
   @pages[Int(cell) >> @page_bits][start..start + header_size + key_size]
 }
@@ -80,9 +83,9 @@ pub inline fn LongKeys.set_value(edit self, place: Place, value: Int) {
   @cell(place).store_le64(value_at, u64.wrap(value))
 }
 
-pub inline fn LongKeys.owner(self, place: Place) -> u32 { @cell(place).load_le32(owner_at) }
+pub inline fn LongKeys.owner(self, place: Place) -> Number { @cell(place).load_le32(owner_at) }
 
-pub inline fn LongKeys.set_owner(edit self, place: Place, owner: u32) {
+pub inline fn LongKeys.set_owner(edit self, place: Place, owner: Number) {
   @cell(place).store_le32(owner_at, owner)
 }
 
@@ -90,7 +93,12 @@ pub inline fn LongKeys.set_owner(edit self, place: Place, owner: u32) {
 //
 // The low byte settles the size of a key of under 256 bytes. For a longer one, `size_of` gives the
 // size of an owner's key.
-pub inline fn LongKeys.value_if_equal(self, cell: u32, key: [u8], size_of: fn(u32) -> Int) -> Int? {
+pub inline fn LongKeys.value_if_equal(
+  self,
+  cell: Number,
+  key: [u8],
+  size_of: fn(Number) -> Int,
+) -> Int? {
   require key.size > max_short_size
 
   shelf = try @shelves.get(shelf_for(key.size))
@@ -103,7 +111,7 @@ pub inline fn LongKeys.value_if_equal(self, cell: u32, key: [u8], size_of: fn(u3
 }
 
 // Returns the key's cell.
-pub fn LongKeys.add(edit self, key: [u8], hash: Hash, value: Int, owner: u32) -> u32 {
+pub fn LongKeys.add(edit self, key: [u8], hash: Hash, value: Int, owner: Number) -> Number {
   require key.size > max_short_size
 
   shelf_number = shelf_for(key.size)
@@ -138,7 +146,7 @@ pub inline fn LongKeys.swap_remove(edit self, place: Place) -> Moved? {
   @shelves[shelf_for(place.key_size)].swap_remove(place.cell)
 }
 
-inline fn Shelf.swap_remove(edit self, cell: u32) -> Moved? {
+inline fn Shelf.swap_remove(edit self, cell: Number) -> Moved? {
   require cell < @cell_count
 
   last = @cell_count - 1

@@ -8,6 +8,7 @@
 // Each method adds eight slots to `work` for each group that it reads or writes.
 import ./group { Group, Hash, Lane, Slot, empty_group, group_size }
 import ./paged { Paged }
+import ./position { Position }
 
 // An array has 2^bits slots, apart from those that a run adds to its end.
 pub type Bits = Int where min_bits <= it <= max_bits
@@ -22,7 +23,7 @@ pub const min_bits = 4
 pub const max_bits = 32
 
 // The group and the slot where a search ended. If it found nothing, the key belongs in that group.
-pub data Probe { at: Size, lane: Lane, position: u32? }
+pub data Probe { at: Size, lane: Lane, position: Position? }
 
 // Groups past the end of `groups` count as empty. Those before `front` have moved to another array.
 // A home has 2^shift hashes.
@@ -56,7 +57,7 @@ pub inline fn Slots.glance(
   self,
   hash: Hash,
   may_have_moved: Bool,
-  is_wanted: fn(u32) -> Bool,
+  is_wanted: fn(Position) -> Bool,
 ) -> Probe? {
   at = if may_have_moved { @home(hash) } else { Int(hash) >> @shift }
   group = @groups.at(at)
@@ -71,7 +72,12 @@ pub inline fn Slots.glance(
 }
 
 // Looks for a slot that has this hash, and a position that `is_wanted` accepts.
-pub inline fn Slots.find(self, hash: Hash, edit work: Int, is_wanted: fn(u32) -> Bool) -> Probe {
+pub inline fn Slots.find(
+  self,
+  hash: Hash,
+  edit work: Int,
+  is_wanted: fn(Position) -> Bool,
+) -> Probe {
   var at = @home(hash)
   loop {
     work += group_size
@@ -163,7 +169,7 @@ simd fn Slots.close_gap(edit self, start: Size) -> Size {
 }
 
 // Records that a key has a new position.
-pub inline fn Slots.repoint(edit self, hash: Hash, from: u32, to: u32, edit work: Int) {
+pub inline fn Slots.repoint(edit self, hash: Hash, from: Position, to: Position, edit work: Int) {
   claim @bits == old @bits and @remaining() == (old self).remaining()
 
   probe = @find(hash, edit work, position => position == from)

@@ -10,12 +10,12 @@ type Count = Int where 1 <= it <= 6
 type Step = insert(Pick, Count) | remove(u8) | repoint(u8)
 type Steps = List<Step> where it.size <= 40
 
-fn Slots.locate(self, hash: Hash, wanted: u32) -> Probe {
+fn Slots.locate(self, hash: Hash, wanted: Position) -> Probe {
   var work = 0
   @find(hash, edit work, position => position == wanted)
 }
 
-fn Slots.add(edit self, hash: Hash, position: u32) {
+fn Slots.add(edit self, hash: Hash, position: Position) {
   var work = 0
   @insert(@locate(hash, position).at, Slot { hash, position }, edit work)
 }
@@ -31,7 +31,7 @@ fn Slots.in_use(self) -> List<Slot> {
 }
 
 test "it finds exactly what a plain list holds, and stays in order" (steps: Steps) {
-  var slots = Slots.new(min_bits + 1), model = List<Slot>(), work = 0, position: u32 = 0
+  var slots = Slots.new(min_bits + 1), model = List<Slot>(), work = 0, position: Position = 0
   for step in steps {
     match step {
       :insert(pick, count) => for _ in 0..count {
@@ -61,7 +61,7 @@ test "it finds exactly what a plain list holds, and stays in order" (steps: Step
 
 test "a run that reaches the end makes the array longer" {
   var slots = Slots.new(min_bits)
-  for position in 0..17 { slots.add(0xffff_ffff, u32(position)) }
+  for position in 0..17 { slots.add(0xffff_ffff, Position(position)) }
   expect slots.groups.size == 4
   expect slots.locate(0xffff_ffff, 16) == Probe { at: 3, lane: 0, position: 16 }
   expect slots.locate(0xffff_ffff, 17) == Probe { at: 3, lane: 0, position: none }
@@ -69,7 +69,7 @@ test "a run that reaches the end makes the array longer" {
 
 test "work counts each slot that's read or written" {
   var slots = Slots.new(min_bits + 1)
-  for position in 0..17 { slots.add(u32(10 + position), u32(position)) }
+  for position in 0..17 { slots.add(u32(10 + position), Position(position)) }
 
   var to_find = 0, to_miss = 0, to_insert = 0, to_remove = 0
   _ = slots.find(18, edit to_find, _ => true)
@@ -81,7 +81,7 @@ test "work counts each slot that's read or written" {
 
 test "wherever a move has got to, the boundary says which array has a hash" (picks: List<Pick>) {
   var source = Slots.new(min_bits + 1), target = Slots.unfilled(each(min_bits, min_bits + 2))
-  for position, pick in picks { source.add(hashes[pick], u32(position)) }
+  for position, pick in picks { source.add(hashes[pick], Position(position)) }
 
   count = each(1, 3, 100)
   var work = 0, boundary = 0
@@ -90,12 +90,12 @@ test "wherever a move has got to, the boundary says which array has a hash" (pic
     for position, pick in picks {
       hash = hashes[pick]
       probe = if hash < boundary {
-        target.locate(hash, u32(position))
+        target.locate(hash, Position(position))
       } else {
-        source.locate(hash, u32(position))
+        source.locate(hash, Position(position))
       }
 
-      expect probe.position == u32(position)
+      expect probe.position == Position(position)
     }
   }
 
@@ -113,7 +113,7 @@ test "a move counts the slots that it reads, clears and fills" {
   source = Slots.new(min_bits)
   target = Slots.unfilled(min_bits + 1)
   work = 0
-  for position in 0..9 { source.add(u32(position + 1) << 27, u32(position)) }
+  for position in 0..9 { source.add(u32(position + 1) << 27, Position(position)) }
   expect source.move_front(2, edit target, edit work) == 1 << 32
   expect work == 16 + 32 + 1
 }
