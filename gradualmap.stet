@@ -22,9 +22,10 @@ pub type GradualMap {
   index: Index,
   hasher: Hasher,
   // The most work that one call has done: the array slots that it read or wrote, and the keys that
-  // it scanned.
-  pub readonly most_work: Int = 0,
+  // it scanned. It starts at what a `peek` into an empty map reads.
+  pub readonly most_work: Int = group_size,
 }
+  claim every pub method { @most_work >= old @most_work }
   claim every pub method {
     // The old array is gone before the new one is full, and no array is ever more than full.
     if (old self).is_on_schedule() {
@@ -84,12 +85,8 @@ simd fn GradualMap.get_long(edit self, key: [u8]) -> Int? {
 }
 
 inline fn GradualMap.get_at_a_glance(edit self, key: [u8]) -> Int? {
-  if not @is_resizing() and @glance(key) is some(found) {
-    // If the key is there, the call that put it did more work than this one.
-    if found.value is none { @most_work = max(@most_work, group_size) }
-    return found.value
-  }
-
+  // A glance reads one group, and `most_work` is never less than that.
+  if not @is_resizing() and @glance(key) is some(found) { return found.value }
   @get_in_full(key)
 }
 
@@ -100,8 +97,8 @@ simd fn GradualMap.get_in_full(edit self, key: [u8]) -> Int? {
   value
 }
 
-// Returns a key's value, for code that can only read the map. It doesn't help with a resize, or
-// count toward `most_work`.
+// Returns a key's value, for code that can only read the map. It doesn't help with a resize. It
+// can't raise `most_work`, and needn't, since the call that built a run read as much of it.
 pub simd fn GradualMap.peek(self, key: [u8]) -> Int? {
   var work = 0
   @find(key, edit work).value

@@ -1,5 +1,6 @@
 import random
 import sim
+import ./parts/index { groups_searched, snapshot_of }
 
 test "a key has the value that was put last, until it's removed" {
   var map = GradualMap.new()
@@ -163,7 +164,7 @@ test "a call that changes no key still moves a resize along" {
 
 test "most_work counts a call's own slots and its share of a resize, and never falls" {
   var map = GradualMap.new()
-  expect map.most_work == 0
+  expect map.most_work == 8
   _ = map.get("absent")
   expect map.most_work == 8
   map.put("ann", 1)
@@ -176,6 +177,64 @@ test "most_work counts a call's own slots and its share of a resize, and never f
   expect most >= 16 + 32 + 8 + 8
   _ = map.get("absent")
   expect map.most_work == most
+}
+
+// Returns how many groups were made, changed or given up.
+fn groups_changed(before: Index, after: Index) -> Size {
+  (was, now) = (snapshot_of(before), snapshot_of(after))
+  was.count((name, group) => now.get(name) != group) + now.count((name, _) => not was.has(name))
+}
+
+// Makes a call, and checks what it reports against what the arrays show that it must have done.
+fn check_work(edit map: GradualMap, key: Str, call: fn(edit GradualMap) fails Full) {
+  before = copy map
+  map.most_work = group_size
+  call(edit map)
+
+  var groups = groups_searched(before.index, map.hasher.hash(key), before.peek(key) is not none)
+  groups += groups_changed(before.index, map.index)
+  if map.size() < before.size() and not before.is_resizing() and not map.is_resizing() {
+    // The last entry filled the gap. The search for its slot ended at a group that changed.
+    before.entries.visit(map.size(), (moved, _) => {
+      if moved != key.bytes {
+        groups += groups_searched(map.index, map.hasher.hash(moved), true) - 1
+      }
+    })
+  }
+
+  expect map.most_work >= groups * group_size
+  map.most_work = max(map.most_work, before.most_work)
+  expect map.most_work >= longest_search(map.index) * group_size
+}
+
+// A search only goes on from a full group, so the longest is for the largest hash of one.
+fn longest_search(arrays: Index) -> Size {
+  lengths = snapshot_of(arrays).map((_, group) => {
+    if group.is_full() { groups_searched(arrays, group.largest_hash(), false) } else { 1 }
+  })
+
+  lengths.max() else 1
+}
+
+type Crowding = Int where 0 <= it <= 5
+
+test "most_work covers every group that a call touched, or that a peek could" (
+  seed: u64,
+  crowding: Crowding,
+) {
+  var map = GradualMap.new(seed)
+  keys = List
+    .filled_by(80 << crowding, n => "{n}")
+    .filter(key => map.hasher.hash(key) <= u32.max_value() >> crowding)
+  for key in keys {
+    check_work(edit map, key, (edit it) => { _ = it.get(key) })
+    check_work(edit map, key, (edit it) => { it.put(key, 0) })
+  }
+
+  for key in keys {
+    check_work(edit map, key, (edit it) => { _ = it.get(key) })
+    check_work(edit map, key, (edit it) => { it.remove(key) })
+  }
 }
 
 test "no call does much work or allocates much, however large the map gets" {
@@ -196,5 +255,5 @@ test "no call does much work or allocates much, however large the map gets" {
   }
 
   expect most_bytes < byte_limit
-  expect map.most_work < 200
+  expect map.most_work < 300
 }

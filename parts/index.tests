@@ -1,4 +1,5 @@
 import random
+import ./slots { Snapshot }
 
 test wanted_bits {
   4, 0        => 4
@@ -47,6 +48,17 @@ fn Index.locate(self, hash: u32, wanted: Size) -> Probe {
   }
 
   probe
+}
+
+pub fn groups_searched(index: Index, hash: Hash, is_present: Bool) -> Size {
+  slots.groups_searched(index.array_for(hash), hash, is_present)
+}
+
+pub fn snapshot_of(index: Index) -> Snapshot {
+  var snapshot: Snapshot = Map()
+  slots.add_groups(edit snapshot, index.newest)
+  if index.resize is some(resize) { slots.add_groups(edit snapshot, resize.source) }
+  snapshot
 }
 
 // Adds a slot whose position is the next in turn.

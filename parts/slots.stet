@@ -248,11 +248,7 @@ simd fn Slots.move_each(
   for lane in 0..group.count() {
     slot = group.slot(lane)
     start = max(target.home(slot.hash), earliest)
-    var groups_work = 0
-    reached = max(reached, target.insert(start, slot, edit groups_work))
-
-    // Only one slot of the last group is written.
-    work += groups_work - group_size + 1
+    reached = max(reached, target.insert(start, slot, edit work))
   }
 
   reached

@@ -30,6 +30,25 @@ fn Slots.in_use(self) -> List<Slot> {
     .flatten()
 }
 
+// Returns how many groups a search has to read, going only by what they hold.
+pub fn groups_searched(array: Slots, hash: Hash, is_present: Bool) -> Size {
+  home = max(Int(hash) * home_count(array.bits) / (1 << 32), array.front)
+  var at = home
+  while array.groups.get(at) is some(group) and group.hashes.all(other => 0 < other <= hash) {
+    if is_present and group.hashes.has(hash) { break }
+    at += 1
+  }
+
+  at - home + 1
+}
+
+// A group is named by its array's bits and its own number.
+pub type Snapshot = Map<(Int, Int), Group>
+
+pub fn add_groups(edit snapshot: Snapshot, array: Slots) {
+  for at in array.front..array.groups.size { snapshot[(array.bits, at)] = array.groups.at(at) }
+}
+
 test "it finds exactly what a plain list holds, and stays in order" (steps: Steps) {
   var slots = Slots.new(min_bits + 1), model = List<Slot>(), work = 0, position: Position = 0
   for step in steps {
@@ -109,13 +128,28 @@ test "a move counts the slots that it reads, clears and fills" {
   expect source.move_front(1, edit target, edit work) == 0x8000_0000
   expect work == 8 + 16
 
-  // A key that has overflowed makes a group's keys move one at a time.
+  // A key that has overflowed makes a group's keys move one at a time, and each reads a group.
   source = Slots.new(min_bits)
   target = Slots.unfilled(min_bits + 1)
   work = 0
   for position in 0..9 { source.add(u32(position + 1) << 27, Position(position)) }
   expect source.move_front(2, edit target, edit work) == 1 << 32
-  expect work == 16 + 32 + 1
+  expect work == 16 + 32 + 8
+
+  // A join reads two groups and writes one.
+  source = Slots.new(min_bits + 1)
+  target = Slots.unfilled(min_bits)
+  work = 0
+  expect source.move_front(2, edit target, edit work) == 0x8000_0000
+  expect work == 16 + 8
+
+  // After a full group, a move also reads the next, to see whether it can stop there.
+  source = Slots.new(min_bits)
+  target = Slots.unfilled(min_bits + 1)
+  work = 0
+  for position in 0..8 { source.add(1, Position(position)) }
+  expect source.move_front(1, edit target, edit work) == 0x8000_0000
+  expect work == 8 + 16 + 8
 }
 
 test "a move frees the pages that it has passed" {

@@ -36,5 +36,5 @@ fn main() {
 
   if map.size() != kept_count { panic("{map.size()} keys are left") }
   if map.capacity() > 4 * kept_count { panic("the map still has room for {map.capacity()} keys") }
-  if map.most_work > 200 { panic("one call took {map.most_work} steps") }
+  if map.most_work > 300 { panic("one call took {map.most_work} steps") }
 }

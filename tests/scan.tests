@@ -131,7 +131,7 @@ test "moving keys to another map in a scan's order is no more work than any othe
   }
 
   expect source.size() == 0 and target.size() == 10_000
-  expect source.most_work < 200 and target.most_work < 200
+  expect source.most_work < 300 and target.most_work < 300
 }
 
 data Busy {}
