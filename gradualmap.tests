@@ -239,7 +239,7 @@ test "most_work covers every group that a call touched, or that a peek could" (
 
 test "no call does much work or allocates much, however large the map gets" {
   // A call may need a page of slots and one of entries, and with the longer keys one of cells too.
-  // The whole map takes over 8 MB.
+  // The whole map takes over 8 MB. Each part's own tests hold it to its one page.
   (long, byte_limit) = each(
     ("a key that's too long to be short: ", 650_000),
     ("a key that needs a cell ".repeat(3), 850_000),
@@ -250,8 +250,12 @@ test "no call does much work or allocates much, however large the map gets" {
     most_bytes = max(most_bytes, sim.bytes_allocated(() => { map.put(key, n) }))
   }
 
+  // A shrinking map only ever needs a page of slots.
+  var bookmark = map.start_scan()
   for key in keys {
-    most_bytes = max(most_bytes, sim.bytes_allocated(() => { map.remove(key) }))
+    expect sim.bytes_allocated(() => { _ = map.get(key) }) < 70_000
+    expect sim.bytes_allocated(() => map.scan(edit bookmark, 1, (_, _) => {})) < 70_000
+    expect sim.bytes_allocated(() => { map.remove(key) }) < 70_000
   }
 
   expect most_bytes < byte_limit

@@ -91,3 +91,16 @@ test "an entry takes 32 bytes" {
   entry = Entry { bytes: [0; max_short_size], form: 0, value: 0 }
   expect sim.bytes_allocated(() => { expect List.filled(100, entry).size == 100 }) / 100 == 32
 }
+
+test "adding an entry allocates a page at most, and removing one allocates nothing" {
+  var entries = Entries.new()
+  for n in 0..70_000 {
+    expect sim.bytes_allocated(() => { entries.push("k", 1, n, hasher) }) < 530_000
+  }
+
+  while entries.size() > 0 {
+    expect sim.bytes_allocated(
+      () => entries.swap_remove(1, Position.of_entry(0), hasher, (_, _, _) => {})
+    ) == 0
+  }
+}

@@ -1,4 +1,5 @@
 import random
+import sim
 import ./slots { Snapshot }
 
 test wanted_bits {
@@ -142,4 +143,27 @@ test "a run is still found after the resize has freed the page that it overflowe
   }
 
   expect calls_within_run > 0
+}
+
+test "no call allocates more than a page of slots, as an array grows to 2 MB and shrinks again" {
+  hashes = List.filled_by(80_000, n => (u32(n) *% 0x9e37_79b9) | 1)
+  var index = Index.new(), work = 0
+  for hash in hashes {
+    allocated = sim.bytes_allocated(() => {
+      index.add(hash)
+      index.advance(edit work)
+    })
+
+    expect allocated < 70_000
+  }
+
+  expect index.capacity() == 1 << 17
+  for position, hash in hashes {
+    allocated = sim.bytes_allocated(() => {
+      index.remove(hash, index.locate(hash, position), edit work)
+      index.advance(edit work)
+    })
+
+    expect allocated < 70_000
+  }
 }

@@ -1,3 +1,5 @@
+import sim
+
 test "a key gets the smallest cell that it fits" (large: u32) {
   for key_size in List.filled_by(300, n => n + 24) + [Int(large) + 24] {
     shelf = shelf_for(key_size)
@@ -58,4 +60,21 @@ test "keys move between pages, and the pages that they leave are freed" {
   }
 
   expect keys.shelves[shelf_for(key_size)].pages.size == if key_size > 131_072 { 0 } else { 1 }
+}
+
+test "a shelf gets and frees its memory a page at a time" {
+  key = List.filled(each(24, 111, 1000), u8(1))
+  var keys = LongKeys.new()
+  for _ in 0..2_000_000 / key.size {
+    expect sim.bytes_allocated(() => { _ = keys.add(key, 1, 0, 0) }) < 270_000
+  }
+
+  for _ in 0..2_000_000 / key.size {
+    page_count = keys.shelves[shelf_for(key.size)].pages.size
+    expect sim.bytes_allocated(() => {
+      _ = keys.swap_remove(Place { key_size: key.size, cell: 0 })
+    }) == 0
+
+    expect keys.shelves[shelf_for(key.size)].pages.size >= page_count - 1
+  }
 }

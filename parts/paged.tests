@@ -43,9 +43,13 @@ fn numbers(size: Size) -> Paged<Int, page_bits> {
   paged
 }
 
-test "removing items frees their pages" {
+test "removing items frees their pages, one at a time" {
   var paged = numbers(3 * page_size)
-  while paged.size > 0 { paged.swap_remove(0) }
+  while paged.size > 0 {
+    paged.swap_remove(0)
+    expect paged.pages.size * page_size <= paged.size + page_size * 3 / 2
+  }
+
   expect paged.pages.size == 1
 }
 

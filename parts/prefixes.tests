@@ -73,3 +73,15 @@ test "a prefix takes 64 bytes" {
   prefix = Prefix { bytes: [0; max_prefix_size], key_size: 24, hash: 1, user_count: 0 }
   expect sim.bytes_allocated(() => { expect List.filled(100, prefix).size == 100 }) / 100 == 64
 }
+
+// This is the one list that's copied whole, so its limit is what keeps that from being a pause.
+test "however many folders there are, the table takes under 400 KB" {
+  var prefixes = Prefixes.new()
+  for folder in 0..20_000 {
+    path = path_in(folder)
+    expect sim.bytes_allocated(() => { _ = prefixes.split(path) }) < 400_000
+  }
+
+  var copies = List<Prefixes>()
+  expect 256_000 < sim.bytes_allocated(() => copies.push(copy prefixes)) < 400_000
+}
