@@ -210,23 +210,16 @@ inline fn GradualMap.glance(self, key: [u8]) -> Found? {
 }
 
 inline fn GradualMap.glance_by(self, hash: Hash, value_at: fn(Position) -> Int?) -> Found? {
-  var value: Int? = none
-  probe = try @index.glance(hash, position => {
-    value = value_at(position)
-    value is not none
-  })
-
-  Found { hash, probe, value }
+  probe = try @index.glance(hash)
+  position = probe.position else return Found { hash, probe, value: none }
+  Found { hash, probe, value: try value_at(position) }
 }
 
 simd fn GradualMap.search(self, key: [u8]) -> (Found, Int) {
-  var work = 0, value: Int? = none
+  var work = 0
   hash = @hasher.hash(key)
-  probe = @index.find(hash, edit work, position => {
-    value = @entries.value(position, key)
-    value is not none
-  })
-
+  probe = @index.find(hash, edit work, position => @entries.value(position, key) is not none)
+  value = if probe.position is some(position) { @entries.value(position, key) } else { none }
   (Found { hash, probe, value }, work)
 }
 

@@ -61,8 +61,8 @@ pub inline fn Index.find(
   @array_for(hash).find(hash, edit work, is_wanted)
 }
 
-pub inline fn Index.glance(self, hash: Hash, is_wanted: fn(Position) -> Bool) -> Probe? {
-  @array_for(hash).glance(hash, @is_resizing(), is_wanted)
+pub inline fn Index.glance(self, hash: Hash) -> Probe? {
+  @array_for(hash).glance(hash, @is_resizing())
 }
 
 // Adds a slot where a search for it failed.

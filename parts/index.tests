@@ -44,7 +44,8 @@ fn Trial.next_hash(edit self) -> u32 {
 fn Index.locate(self, hash: u32, wanted: Size) -> Probe {
   var work = 0
   probe = @find(hash, edit work, position => position == Position(wanted))
-  if @glance(hash, position => position == Position(wanted)) is some(glanced) {
+  if @glance(hash) is some(glanced)
+      and (glanced.position else Position(wanted)) == Position(wanted) {
     expect glanced == probe
   }
 

@@ -10,6 +10,8 @@ import ./group { Group, Hash, Lane, Slot, empty_group, group_size }
 import ./paged { Paged }
 import ./position { Position }
 
+part proofs/slots
+
 // An array has 2^bits slots, apart from those that a run adds to its end.
 pub type Bits = Int where min_bits <= it <= max_bits
 
@@ -33,6 +35,7 @@ pub type Slots {
   shift: Shift,
   front: Size = 0,
 }
+  claim @shift == 35 - @bits and @groups.passed <= @front <= @groups.size
 
 fn home_count(bits: Bits) -> Size { (1 << bits) / group_size }
 
@@ -49,26 +52,84 @@ pub fn Slots.unfilled(bits: Bits) -> Slots {
 
 inline fn Slots.home(self, hash: u32) -> Size { max(Int(hash) >> @shift, @front) }
 
-// Makes the first step of a search, which nearly always settles it: it tries the first slot in the
-// home group that has this hash. Returns none if it takes `find` to be sure.
-//
-// `may_have_moved` has to be true if `move_front` has been called.
-pub inline fn Slots.glance(
-  self,
-  hash: Hash,
-  may_have_moved: Bool,
-  is_wanted: fn(Position) -> Bool,
-) -> Probe? {
+// Every change to a group is one of these four, so no other proof has to look into the pages.
+inline fn Slots.add_group(edit self, added: Group) {
+  claim @is_edit_of(old self, old @groups.size) and @group(old @groups.size) == added
+
+  @groups.push(added)
+  proof one_group_was_edited(self, old self, old @groups.size)
+}
+
+inline fn Slots.push_slot(edit self, at: Size, slot: Slot) {
+  proved require at >= @front
+  claim @is_edit_of(old self, at) and @groups.size == old @groups.size
+  claim @group(at).is_with((old self).group(at), slot)
+
+  @groups.at(at).push(slot)
+  proof one_group_was_edited(self, old self, at)
+}
+
+inline fn Slots.remove_slot(edit self, at: Size, lane: Lane) {
+  spec before = (old self).group(at)
+
+  proved require at >= @front
+  claim @is_edit_of(old self, at) and @groups.size == old @groups.size
+  claim before.is_with(@group(at), before.slot(lane))
+
+  @groups.at(at).swap_remove(lane)
+  proof one_group_was_edited(self, old self, at)
+}
+
+inline fn Slots.set_slot(edit self, at: Size, lane: Lane, slot: Slot) {
+  spec before = (old self).group(at)
+
+  proved require at >= @front
+  claim @is_edit_of(old self, at) and @groups.size == old @groups.size
+  claim @group(at).is_exchanged(before, before.slot(lane), slot)
+
+  @groups.at(at).set(lane, slot)
+  proof one_group_was_edited(self, old self, at)
+}
+
+inline fn Slots.group_at(self, at: Size) -> read Group {
+  proved require at >= @front
+  claim at < @groups.size and result == @group(at)
+
+  @groups.at(at)
+}
+
+inline fn Slots.get_group(self, at: Size) -> read Group? {
+  proved require at >= @front
+  claim if result is some(found) {
+    at < @groups.size and found == @group(at)
+  } else {
+    at >= @groups.size
+  }
+
+  @groups.get(at)
+}
+
+// Makes the first step of a search, which nearly always settles it: it finds the first slot in the
+// home group that has this hash. Returns none if it takes `find` to be sure that there's none.
+pub inline fn Slots.glance(self, hash: Hash, may_have_moved: Bool) -> Probe? {
+  proved require @is_in_order() and (may_have_moved or not @has_moved())
+  claim if result is some(probe) { @is_end_of_search(probe, hash) }
+  claim if result is some(probe) and probe.position is none {
+    every position: Position { not @has(hash, position) }
+  }
+
   at = if may_have_moved { @home(hash) } else { Int(hash) >> @shift }
-  group = @groups.at(at)
+  proof search_starts_at_home(self, at, hash)
+  proof search_skips_nothing(self, at, hash)
+  group = @group_at(at)
   lanes = group.matches(hash)
   if lanes == 0 {
     return if group.is_full() { none } else { Probe { at, lane: 0, position: none } }
   }
 
+  proof lowest_bit_is_cleared(lanes)
   lane = lanes.trailing_zeros()
-  position = group.positions[lane]
-  if is_wanted(position) { Probe { at, lane, position } } else { none }
+  Probe { at, lane, position: group.positions[lane] }
 }
 
 // Looks for a slot that has this hash, and a position that `is_wanted` accepts.
@@ -78,12 +139,39 @@ pub inline fn Slots.find(
   edit work: Int,
   is_wanted: fn(Position) -> Bool,
 ) -> Probe {
+  proved require @is_in_order()
+  claim @is_end_of_search(result, hash)
+  claim if result.position is some(position) {
+    is_wanted(position)
+  } else {
+    every position: Position {
+      if @has(hash, position) { not is_wanted(position) }
+    }
+  }
+
   var at = @home(hash)
+  proof search_starts_at_home(self, at, hash)
   loop {
+    invariant @belongs_at(at, hash)
+    invariant every other: Position {
+      if @has(hash, other) { @has_from(at, hash, other) or not is_wanted(other) }
+    }
+
+    proof search_skips_nothing(self, at, hash)
     work += group_size
-    group = @groups.get(at) else break
+    group = @get_group(at) else break
     var lanes = group.matches(hash)
     while lanes != 0 {
+      invariant lanes < 256
+      invariant every other in 0..group_size {
+        if has_bit32(lanes, other) {
+          group.hashes[other] == hash
+        } else {
+          group.hashes[other] != hash or not is_wanted(group.positions[other])
+        }
+      }
+
+      proof lowest_bit_is_cleared(lanes)
       lane = lanes.trailing_zeros()
       position = group.positions[lane]
       if is_wanted(position) { return Probe { at, lane, position } }
@@ -99,10 +187,11 @@ pub inline fn Slots.find(
 
 // Adds a slot to the group `at`, where it belongs. Returns the group whose empty slot was used.
 pub inline fn Slots.insert(edit self, at: Size, slot: Slot, edit work: Int) -> ignorable Size {
-  claim @bits == old @bits and @remaining() == (old self).remaining()
+  proved require @is_in_order() and @belongs_at(at, slot.hash)
+  claim @is_insertion(old self, slot) and @group(result).used() > 0
 
-  if edit @groups.get(at) is some(group) and not group.is_full() {
-    group.push(slot)
+  if @get_group(at) is some(group) and not group.is_full() {
+    @push_slot(at, slot)
     work += group_size
     return at
   }
@@ -114,14 +203,20 @@ pub inline fn Slots.insert(edit self, at: Size, slot: Slot, edit work: Int) -> i
 
 // Each full group passes its largest hash on to the next.
 simd fn Slots.insert_in_run(edit self, start: Size, slot: Slot) -> Size {
-  claim @bits == old @bits and @remaining() == (old self).remaining()
+  proved require @is_in_order() and @belongs_at(start, slot.hash)
+  claim @is_insertion(old self, slot) and @group(result).used() > 0
 
   var carried = slot, at = start
   loop {
-    if at == @groups.size { @groups.push(empty_group) }
-    edit group = @groups.at(at)
+    invariant @is_in_order() and @has_grown_from(old self) and @belongs_at(at, carried.hash)
+    invariant every other: Slot {
+      @copies(other) + Int(other == carried) == (old self).copies(other) + Int(other == slot)
+    }
+
+    if at == @groups.size { @append(empty_group) }
+    group = @group_at(at)
     if not group.is_full() {
-      group.push(carried)
+      @push_slot(at, carried)
       return at
     }
 
@@ -129,7 +224,7 @@ simd fn Slots.insert_in_run(edit self, start: Size, slot: Slot) -> Size {
     if largest > carried.hash {
       lane = group.lane_of(largest)
       evicted = group.slot(lane)
-      group.set(lane, carried)
+      @set_slot(at, lane, carried)
       carried = evicted
     }
 
@@ -137,13 +232,36 @@ simd fn Slots.insert_in_run(edit self, start: Size, slot: Slot) -> Size {
   }
 }
 
+// Adds a last group, whose slots are all at home there.
+inline fn Slots.append(edit self, added: Group) {
+  proved require @is_in_order()
+  proved require added.used() == 0
+    or (start_of(@groups.size, @shift) <= added.low()
+      and added.high() < start_of(@groups.size + 1, @shift))
+  claim @is_in_order()
+    and @has_grown_from(old self)
+    and @differs_only_at(old self, old @groups.size)
+  claim every slot: Slot {
+    @copies(slot) == (old self).copies(slot) + added.copies(slot)
+  }
+
+  proof group.the_empty_group_is_empty()
+  proof floors_rise(self, @groups.size)
+  @add_group(added)
+}
+
 // Empties the slot that a search found. It leaves no tombstone to slow later searches.
 pub inline fn Slots.remove(edit self, probe: Probe, edit work: Int) {
-  claim @bits == old @bits and @remaining() == (old self).remaining()
+  proved require @is_in_order() and probe.at >= @front
+  claim @is_in_order() and @has_shape_of(old self)
+  claim every slot: Slot {
+    @copies(slot) == (old self).copies(slot) - Int(slot == (old self).slot_at(probe))
+  }
 
-  edit group = @groups.at(probe.at)
-  was_full = group.is_full()
-  group.swap_remove(probe.lane)
+  prove @is_placed(probe.at + 1) by { floors_rise(self, probe.at + 1) }
+  was_full = @group_at(probe.at).is_full()
+  prove @is_placed(probe.at)
+  @remove_slot(probe.at, probe.lane)
   work += group_size
   if was_full { work += (@close_gap(probe.at) - probe.at) * group_size }
 }
@@ -151,30 +269,58 @@ pub inline fn Slots.remove(edit self, probe: Probe, edit work: Int) {
 // Each group of a run gives its smallest hash back to the one before, if that's no earlier than its
 // home. Returns the last group that was read.
 simd fn Slots.close_gap(edit self, start: Size) -> Size {
-  claim @bits == old @bits and @remaining() == (old self).remaining()
+  proved require @has_gap_before(start + 1)
+  claim @is_in_order() and @has_shape_of(old self)
+  claim every slot: Slot { @copies(slot) == (old self).copies(slot) }
 
   var at = start + 1
   loop {
-    smallest = @groups.get(at)?.smallest_hash() else 0
+    invariant @has_gap_before(at) and @has_shape_of(old self)
+    invariant every other: Slot { @copies(other) == (old self).copies(other) }
+
+    smallest = @get_group(at)?.smallest_hash() else 0
+    proof hash_is_in_its_home(smallest, @shift)
     if smallest == 0 or @home(smallest) >= at { return at }
-    edit group = @groups.at(at)
-    lane = group.lane_of(smallest)
-    slot = group.slot(lane)
-    was_full = group.is_full()
-    group.swap_remove(lane)
-    @groups.at(at - 1).push(slot)
+    was_full = @group_at(at).is_full()
+    @hand_back(at, smallest)
     if not was_full { return at }
     at += 1
   }
 }
 
+inline fn Slots.hand_back(edit self, at: Size, smallest: u32) {
+  proved require @has_gap_before(at)
+    and smallest == @group(at).low()
+    and smallest < start_of(at, @shift)
+  claim if (old self).group(at).used() == group_size {
+    @has_gap_before(at + 1)
+  } else {
+    @is_in_order()
+  }
+
+  claim @has_shape_of(old self) and every slot: Slot { @copies(slot) == (old self).copies(slot) }
+
+  lane = @group_at(at).lane_of(smallest)
+  slot = @group_at(at).slot(lane)
+  prove @is_placed(at - 1) and @is_placed(at + 1)
+  @remove_slot(at, lane)
+  @push_slot(at - 1, slot)
+  prove @is_placed(at - 1) and @is_placed(at)
+}
+
 // Records that a key has a new position.
 pub inline fn Slots.repoint(edit self, hash: Hash, from: Position, to: Position, edit work: Int) {
-  claim @bits == old @bits and @remaining() == (old self).remaining()
+  proved require @is_in_order()
+  claim @is_in_order() and @has_shape_of(old self)
+  claim every slot: Slot {
+    @copies(slot) + Int(slot == Slot { hash, position: from })
+      == (old self).copies(slot) + Int(slot == Slot { hash, position: to })
+  }
 
   probe = @find(hash, edit work, position => position == from)
   if probe.position is none { panic("a key has no slot") }
-  @groups.at(probe.at).set(probe.lane, Slot { hash, position: to })
+  proof group.lanes_are_in_bounds(@group(probe.at))
+  @set_slot(probe.at, probe.lane, Slot { hash, position: to })
 }
 
 // Returns how many homes `move_front` has yet to pass.
