@@ -19,6 +19,8 @@ pub type Index {
   quiet_above: Int = -1,
   quiet_below: Int = capacity_of(min_bits),
 }
+  claim @newest.is_in_order() and not @newest.has_moved()
+  claim if @resize is some(resize) { resize.source.shares_with(@newest, resize.boundary) }
 
 // An array is full when it has half as many keys as slots. Past that, the longest run of slots, and
 // so the slowest call, grows quickly.
@@ -41,7 +43,11 @@ fn pace_for(group_count: Size, size: Size) -> Size {
   max(group_count.ceil_div(max(size / 8, 1)), 1)
 }
 
-pub fn Index.new() -> Index { Index { newest: Slots.new(min_bits) } }
+pub fn Index.new() -> Index {
+  claim every slot: Slot { result.copies(slot) == 0 }
+
+  Index { newest: Slots.new(min_bits) }
+}
 
 pub fn Index.capacity(self) -> Size { capacity_of(@newest.bits) }
 
@@ -58,10 +64,26 @@ pub inline fn Index.find(
   edit work: Int,
   is_wanted: fn(Position) -> Bool,
 ) -> Probe {
+  claim @is_end_of_search(result, hash)
+  claim if result.position is some(position) {
+    is_wanted(position)
+  } else {
+    every position: Position {
+      if @has(hash, position) { not is_wanted(position) }
+    }
+  }
+
+  proof a_hash_has_one_array(self, hash)
   @array_for(hash).find(hash, edit work, is_wanted)
 }
 
 pub inline fn Index.glance(self, hash: Hash) -> Probe? {
+  claim if result is some(probe) { @is_end_of_search(probe, hash) }
+  claim if result is some(probe) and probe.position is none {
+    every position: Position { not @has(hash, position) }
+  }
+
+  proof a_hash_has_one_array(self, hash)
   @array_for(hash).glance(hash, @is_resizing())
 }
 
@@ -70,6 +92,10 @@ pub inline fn Index.insert(edit self, slot: Slot, probe: Probe, edit work: Int) 
   require @size < max_size
   claim @size == old @size + 1
   claim if (old self).is_on_schedule() { @is_at_most_a_call_behind() }
+  proved require probe.position is none and @is_end_of_search(probe, slot.hash)
+  claim every other: Slot {
+    @copies(other) == (old self).copies(other) + Int(other == slot)
+  }
 
   @array_for(slot.hash).insert(probe.at, slot, edit work)
   @size += 1
@@ -79,6 +105,11 @@ pub inline fn Index.insert(edit self, slot: Slot, probe: Probe, edit work: Int) 
 pub inline fn Index.remove(edit self, hash: Hash, probe: Probe, edit work: Int) {
   claim @size == old @size - 1
   claim if (old self).is_on_schedule() { @is_at_most_a_call_behind() }
+  proved require probe.position is not none and @is_end_of_search(probe, hash)
+  claim every slot: Slot {
+    @copies(slot)
+      == (old self).copies(slot) - Int(slot.hash == hash and slot.position == probe.position)
+  }
 
   @array_for(hash).remove(probe, edit work)
   @size -= 1
@@ -88,6 +119,10 @@ pub inline fn Index.remove(edit self, hash: Hash, probe: Probe, edit work: Int) 
 pub inline fn Index.repoint(edit self, hash: Hash, from: Position, to: Position, edit work: Int) {
   claim @size == old @size
   claim if (old self).is_at_most_a_call_behind() { @is_at_most_a_call_behind() }
+  claim every slot: Slot {
+    @copies(slot) + Int(slot == Slot { hash, position: from })
+      == (old self).copies(slot) + Int(slot == Slot { hash, position: to })
+  }
 
   @array_for(hash).repoint(hash, from, to, edit work)
 }
@@ -96,6 +131,7 @@ pub inline fn Index.repoint(edit self, hash: Hash, from: Position, to: Position,
 pub inline fn Index.advance(edit self, edit work: Int) {
   claim @size == old @size
   claim if (old self).is_at_most_a_call_behind() { @is_on_schedule() }
+  claim @has_slots_of(old self)
 
   if not @quiet_above < @size < @quiet_below { work += @take_step() }
 }
@@ -104,10 +140,12 @@ pub inline fn Index.advance(edit self, edit work: Int) {
 simd fn Index.take_step(edit self) -> Int {
   claim @size == old @size
   claim if (old self).is_at_most_a_call_behind() { @is_on_schedule() }
+  claim @has_slots_of(old self)
 
   var work = 0
   if @resize is none { @resize_if_due() }
   if edit @resize is some(resize) {
+    proof slots.a_move_can_go_on(resize.source, @newest, resize.boundary)
     resize.boundary = resize.source.move_front(resize.pace, edit @newest, edit work)
     if resize.source.remaining() == 0 { @end_resize() }
   }
@@ -116,18 +154,57 @@ simd fn Index.take_step(edit self) -> Int {
 }
 
 inline fn Index.end_resize(edit self) {
+  // The old array holds no key when it's dropped.
+  proved require @resize is some(resize) and resize.source.is_empty()
+  claim @has_slots_of(old self)
+
   @resize = none
   @quiet_above = if @newest.bits == min_bits { -1 } else { @capacity() / 4 }
   @quiet_below = @capacity()
 }
 
 inline fn Index.resize_if_due(edit self) {
+  // There are never three arrays.
+  proved require @resize is none
+  claim @has_slots_of(old self)
+
   bits = wanted_bits(@newest.bits, @size)
   if bits == @newest.bits { return }
   source = replace(edit @newest, Slots.unfilled(bits))
   pace = pace_for(source.remaining(), @size)
   @resize = Resize { source, boundary: 0, pace }
   @quiet_below = 0
+}
+
+// How many slots like this one there are, in either array.
+pub spec fn Index.copies(self, slot: Slot) -> Int {
+  opaque
+
+  @newest.copies(slot) + if @resize is some(resize) { resize.source.copies(slot) } else { 0 }
+}
+
+pub spec fn Index.has(self, hash: u32, position: Position) -> Bool {
+  @copies(Slot { hash, position }) > 0
+}
+
+pub spec fn Index.has_slots_of(self, before: Index) -> Bool {
+  every slot: Slot { @copies(slot) == before.copies(slot) }
+}
+
+spec fn Index.side_of(self, hash: u32) -> Slots {
+  if @resize is some(resize) and hash >= resize.boundary { resize.source } else { @newest }
+}
+
+pub spec fn Index.is_end_of_search(self, probe: Probe, hash: u32) -> Bool {
+  opaque
+
+  @side_of(hash).is_end_of_search(probe, hash)
+}
+
+proof fn a_hash_has_one_array(index: Index, hash: u32) {
+  claim every position: Position {
+    index.has(hash, position) == index.side_of(hash).has(hash, position)
+  }
 }
 
 // Whether the old array will be empty before the new one is full, even if every call adds a key.

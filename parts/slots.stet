@@ -6,11 +6,14 @@
 // that reaches the end makes the array longer.
 //
 // Each method adds eight slots to `work` for each group that it reads or writes.
-import ./group { Group, Hash, Lane, Slot, empty_group, group_size }
+import ./group {
+  Group, Hash, Lane, Slot, empty_group, group_size, copies_are_in_lanes, first_lanes_add_up,
+  lanes_are_in_bounds, low_is_a_hash, one_more_lane, the_empty_group_is_empty,
+}
 import ./paged { Paged }
 import ./position { Position }
 
-part proofs/slots
+part proofs/slots, proofs/moves
 
 // An array has 2^bits slots, apart from those that a run adds to its end.
 pub type Bits = Int where min_bits <= it <= max_bits
@@ -40,13 +43,17 @@ pub type Slots {
 fn home_count(bits: Bits) -> Size { (1 << bits) / group_size }
 
 pub fn Slots.new(bits: Bits) -> Slots {
-  var groups = Paged<Group, page_bits>.new()
-  groups.grow_to(home_count(bits), empty_group)
-  Slots { groups, bits, shift: 35 - bits }
+  claim result.bits == bits and result.is_fresh()
+
+  var slots = Slots.unfilled(bits), work = 0
+  slots.add_homes_below(1 << 32, edit work)
+  slots
 }
 
 // Makes an array that has no slots yet, for `move_front` to fill. It takes no time to clear.
 pub fn Slots.unfilled(bits: Bits) -> Slots {
+  claim result.bits == bits and result.is_fresh()
+
   Slots { groups: Paged.new(home_count(bits)), bits, shift: 35 - bits }
 }
 
@@ -245,7 +252,7 @@ inline fn Slots.append(edit self, added: Group) {
     @copies(slot) == (old self).copies(slot) + added.copies(slot)
   }
 
-  proof group.the_empty_group_is_empty()
+  proof the_empty_group_is_empty()
   proof floors_rise(self, @groups.size)
   @add_group(added)
 }
@@ -319,7 +326,7 @@ pub inline fn Slots.repoint(edit self, hash: Hash, from: Position, to: Position,
 
   probe = @find(hash, edit work, position => position == from)
   if probe.position is none { panic("a key has no slot") }
-  proof group.lanes_are_in_bounds(@group(probe.at))
+  proof lanes_are_in_bounds(@group(probe.at))
   @set_slot(probe.at, probe.lane, Slot { hash, position: to })
 }
 
@@ -332,47 +339,86 @@ pub fn Slots.remaining(self) -> Int { max(home_count(@bits) - @front, 0) }
 // Both arrays are in order of hash, so this reads one and writes the other from front to back.
 pub inline fn Slots.move_front(edit self, count: Size, edit target: Slots, edit work: Int) -> Int {
   require count > 0 and @groups.size >= home_count(@bits)
+  proved require @is_moving_to(target)
   claim @remaining() <= max((old self).remaining() - count, 0)
   claim target.bits == old target.bits
+  claim @shares_with(target, result)
+  claim every slot: Slot {
+    @copies(slot) + target.copies(slot) == (old self).copies(slot) + (old target).copies(slot)
+  }
+
+  claim if @remaining() == 0 { @is_empty() }
 
   (end, boundary) = @cut_after(count, edit work)
+  @copy_front(end, edit target, edit work)
+  proof the_cut_is_clean(self, end, old target, target)
+  target.add_homes_below(boundary, edit work)
+  work += (end - @front) * group_size
+  @drop_front(end)
+  proof nothing_is_below_the_boundary(self)
+  boundary
+}
+
+// Adds the slots of the groups before `end` to `target`.
+inline fn Slots.copy_front(self, end: Size, edit target: Slots, edit work: Int) {
+  proved require @is_moving_to(target) and end >= @front
+  claim target.has_taken(old target, self, @front, end)
 
   var at = @front, reached = 0
   while at < end {
+    invariant @front <= at <= end and target.has_taken(old target, self, @front, at)
+    invariant reached == 0 or (reached > 0 and target.group(reached).used() > 0)
+
+    proof taken_slots_come_first(self, at, old target, target)
     moved = @move_whole(at, end, edit target, edit work)
     if moved == 0 { reached = @move_each(at, reached, edit target, edit work) }
     at += max(moved, 1)
   }
+}
 
-  target.add_homes_below(boundary, edit work)
-  work += (end - @front) * group_size
+inline fn Slots.drop_front(edit self, end: Size) {
+  proved require @is_in_order()
+  claim @is_in_order() and @is_rest_of(old self) and @front == end
+  claim every slot: Slot { @copies(slot) == (old self).copies_from(end, slot) }
+
   @groups.free_passed(@front, end)
   @front = end
-  boundary
+  prove @is_rest_of(old self)
+  prove every slot: Slot { @copies(slot) == (old self).copies_from(end, slot) } by {
+    the_rest_keeps_its_copies(self, old self, end, slot)
+  }
 }
 
 // Splits a group into two new ones of `target`, or joins two into one, if no key has overflowed
 // into the old or the new. Returns how many groups it has moved, which is 0 if it can't.
 inline fn Slots.move_whole(self, at: Size, end: Size, edit target: Slots, edit work: Int) -> Size {
-  claim target.bits == old target.bits
+  proved require @is_in_order() and target.is_in_order() and @front <= at < end
+  claim at + result <= end and target.has_taken(old target, self, at, at + result)
 
   lowest = at << @shift
   if at >= home_count(@bits) or lowest != target.groups.size << target.shift { return 0 }
-  group = @groups.at(at)
+  prove lowest == start_of(at, @shift) == start_of(target.groups.size, target.shift)
+  proof homes_line_up(at, @shift, target.groups.size, target.shift)
+  proof homes_line_up(target.groups.size, target.shift, at, @shift)
+  proof floors_rise(self, at)
+  proof copies_start_with_a_group(self, at)
+  group = @group_at(at)
   if group.lanes_below(u32(lowest)) != 0 { return 0 }
 
   if target.shift == @shift - 1 {
     (low, high) = group.split(u32(lowest + (1 << target.shift)))
-    target.groups.push(low)
-    target.groups.push(high)
+    target.append(low)
+    target.append(high)
     work += 2 * group_size
     return 1
   }
 
   if target.shift != @shift + 1 or at + 1 == end { return 0 }
-  next = @groups.at(at + 1)
+  proof floors_rise(self, at + 1)
+  proof copies_start_with_a_group(self, at + 1)
+  next = @group_at(at + 1)
   if group.count() + next.count() > group_size { return 0 }
-  target.groups.push(group.joined(next))
+  target.append(group.joined(next))
   work += group_size
   2
 }
@@ -386,14 +432,30 @@ simd fn Slots.move_each(
   edit target: Slots,
   edit work: Int,
 ) -> Size {
-  claim target.bits == old target.bits
+  proved require at >= @front and target.is_in_order() and target.front == 0
+  proved require target.is_below(@group(at).low() + 1)
+  proved require earliest == 0 or target.group(earliest).used() > 0
+  claim target.has_taken(old target, self, at, at + 1)
+  claim result == 0 or target.group(result).used() > 0
 
+  proof a_group_is_below(target, earliest, @group(at).low() + 1)
+  proof copies_start_with_a_group(self, at)
+  proof lanes_are_in_bounds(@group(at))
   target.add_homes_below(min((at + 1) << @shift, 1 << 32), edit work)
-  group = @groups.at(at)
+  group = @group_at(at)
+  proof first_lanes_add_up(group)
   var reached = earliest
   for lane in 0..group.count() {
+    invariant target.is_in_order() and target.has_grown_from(old target)
+    invariant reached == 0 or target.group(reached).used() > 0
+    invariant every other: Slot {
+      target.copies(other) == (old target).copies(other) + group.copies_before(lane, other)
+    }
+
     slot = group.slot(lane)
     start = max(target.home(slot.hash), earliest)
+    proof a_run_can_be_skipped(target, start, earliest, slot.hash)
+    proof one_more_lane(group, lane)
     reached = max(reached, target.insert(start, slot, edit work))
   }
 
@@ -401,24 +463,36 @@ simd fn Slots.move_each(
 }
 
 inline fn Slots.add_homes_below(edit self, limit: Int, edit work: Int) {
-  claim @bits == old @bits
+  proved require @is_in_order()
+  claim @is_in_order() and @has_grown_from(old self)
+  claim every slot: Slot { @copies(slot) == (old self).copies(slot) }
 
   homes = (limit + (1 << @shift) - 1) >> @shift
   if homes <= @groups.size { return }
   work += (homes - @groups.size) * group_size
   @groups.grow_to(homes, empty_group)
+  proof empty_groups_change_nothing(self, old self)
 }
 
 // Returns where a move of `count` groups ends, and the boundary that it leaves.
 inline fn Slots.cut_after(self, count: Size, edit work: Int) -> (Size, Int) {
+  proved require @is_in_order() and count > 0 and @groups.size >= home_count(@bits)
+  claim result.0 >= @front and result.1 == @floor(result.0) and @can_be_cut_at(result.0)
+  claim result.0 < home_count(@bits) or result.0 == @groups.size
+
+  prove start_of(home_count(@bits), @shift) == 1 << 32 by { cases @bits }
   var end = @front + count
   while end < home_count(@bits) {
-    last = @groups.at(end - 1)
+    invariant end > @front
+
+    prove end << @shift == start_of(end, @shift)
+    proof floors_rise(self, end - 1)
+    last = @group_at(end - 1)
     if not last.is_full() { return (end, end << @shift) }
 
     // Some keys may have overflowed, and a boundary can't come between equal hashes.
     work += group_size
-    next = @groups.at(end).smallest_hash()
+    next = @group_at(end).smallest_hash()
     if next == 0 { return (end, end << @shift) }
     if next > last.largest_hash() { return (end, min(end << @shift, Int(next))) }
     end += 1

@@ -141,3 +141,37 @@ proof fn taking_keeps_copies(
 
   claim taken.copies(slot) == group.copies_in(lanes, slot)
 }
+
+pub spec fn Group.copies_before(self, lane: Int, slot: Slot) -> Int {
+  opaque
+
+  if 0 <= lane <= group_size { @copies_in(u8((1 << lane) - 1), slot) } else { 0 }
+}
+
+pub proof fn first_lanes_add_up(group: Group) {
+  claim every slot: Slot { group.copies_before(0, slot) == 0 }
+  claim every slot: Slot {
+    group.copies_before(group.used(), slot) == group.copies(slot)
+  } by {
+    cases group.used()
+  }
+}
+
+pub proof fn one_more_lane(group: Group, lane: Lane) {
+  require lane < group.used()
+  claim every slot: Slot {
+    group.copies_before(lane + 1, slot)
+      == group.copies_before(lane, slot) + Int(slot == group.slot(lane))
+  } by {
+    cases lane
+  }
+}
+
+pub proof fn low_is_a_hash(group: Group, limit: Int) {
+  require limit <= 1 << 32, every slot: Slot { slot.hash >= limit or group.copies(slot) == 0 }
+  claim group.low() >= limit
+
+  prove every lane in 0..group.used() { group.hashes[lane] >= limit } by {
+    copies_are_in_lanes(group, group.slot(lane))
+  }
+}

@@ -110,7 +110,7 @@ proof fn copies_follow_a_group(after: Slots, before: Slots, at: Int, from: Int, 
   claim after.copies_from(from, slot) - before.copies_from(from, slot)
     == if at < from { 0 } else { after.group(at).copies(slot) - before.group(at).copies(slot) }
 
-  group.the_empty_group_is_empty()
+  the_empty_group_is_empty()
   if from < after.groups.size { copies_follow_a_group(after, before, at, from + 1, slot) }
 }
 
@@ -147,7 +147,7 @@ proof fn nothing_is_below_the_floor(slots: Slots, at: Int, slot: Slot) {
 
   if at < slots.groups.size {
     floors_rise(slots, at)
-    group.copies_are_in_lanes(slots.group(at), slot)
+    copies_are_in_lanes(slots.group(at), slot)
     nothing_is_below_the_floor(slots, at + 1, slot)
   }
 }
@@ -160,7 +160,7 @@ proof fn nothing_is_before_its_home(slots: Slots, at: Int, slot: Slot) {
 
   if at > slots.front {
     floors_rise(slots, at - 1)
-    group.copies_are_in_lanes(slots.group(at - 1), slot)
+    copies_are_in_lanes(slots.group(at - 1), slot)
     nothing_is_before_its_home(slots, at - 1, slot)
   }
 }
@@ -202,7 +202,7 @@ proof fn search_skips_nothing(slots: Slots, at: Int, hash: u32) {
   require slots.is_in_order(), slots.belongs_at(at, hash)
   claim every position: Position { slots.is_not_skipped(at, hash, position) } by {
     floors_rise(slots, at)
-    group.copies_are_in_lanes(slots.group(at), Slot { hash, position })
+    copies_are_in_lanes(slots.group(at), Slot { hash, position })
     nothing_is_below_the_floor(slots, at + 1, Slot { hash, position })
   }
 }
