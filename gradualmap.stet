@@ -33,6 +33,17 @@ pub type GradualMap {
         and if @is_resizing() { @size() < @capacity() } else { @size() <= @capacity() }
     }
   }
+  claim every pub method {
+    // A resize ends within an eighth as many calls as there were keys when it began.
+    if (old self).is_on_schedule() and @is_resizing() {
+      0
+        < @calls_left()
+        < if (old self).is_resizing() { (old self).calls_left() } else { @size() / 8 }
+    }
+  }
+
+// The most calls that a resize can still take, not counting those that only read the map.
+pub spec fn GradualMap.calls_left(self) -> Int { @index.calls_left() }
 
 // This holds of a new map, and every method keeps it.
 pub spec fn GradualMap.is_on_schedule(self) -> Bool {

@@ -39,6 +39,7 @@ fn wanted_bits(bits: Bits, size: Size) -> Bits {
 // eight keys in a call. The new array could wait longer, but the old one is still taking keys.
 fn pace_for(group_count: Size, size: Size) -> Size {
   claim result >= 1 and group_count <= result * max(size / 8, 1)
+  claim calls_to_pass(group_count, result) <= max(size / 8, 1)
 
   max(group_count.ceil_div(max(size / 8, 1)), 1)
 }
@@ -92,6 +93,8 @@ pub inline fn Index.insert(edit self, slot: Slot, probe: Probe, edit work: Int) 
   require @size < max_size
   claim @size == old @size + 1
   claim if (old self).is_on_schedule() { @is_at_most_a_call_behind() }
+  claim @is_resizing() == (old self).is_resizing() and @calls_left() == (old self).calls_left()
+
   proved require probe.position is none and @is_end_of_search(probe, slot.hash)
   claim every other: Slot {
     @copies(other) == (old self).copies(other) + Int(other == slot)
@@ -105,6 +108,8 @@ pub inline fn Index.insert(edit self, slot: Slot, probe: Probe, edit work: Int) 
 pub inline fn Index.remove(edit self, hash: Hash, probe: Probe, edit work: Int) {
   claim @size == old @size - 1
   claim if (old self).is_on_schedule() { @is_at_most_a_call_behind() }
+  claim @is_resizing() == (old self).is_resizing() and @calls_left() == (old self).calls_left()
+
   proved require probe.position is not none and @is_end_of_search(probe, hash)
   claim every slot: Slot {
     @copies(slot)
@@ -119,6 +124,7 @@ pub inline fn Index.remove(edit self, hash: Hash, probe: Probe, edit work: Int) 
 pub inline fn Index.repoint(edit self, hash: Hash, from: Position, to: Position, edit work: Int) {
   claim @size == old @size
   claim if (old self).is_at_most_a_call_behind() { @is_at_most_a_call_behind() }
+  claim @is_resizing() == (old self).is_resizing() and @calls_left() == (old self).calls_left()
   claim every slot: Slot {
     @copies(slot) + Int(slot == Slot { hash, position: from })
       == (old self).copies(slot) + Int(slot == Slot { hash, position: to })
@@ -132,6 +138,7 @@ pub inline fn Index.advance(edit self, edit work: Int) {
   claim @size == old @size
   claim if (old self).is_at_most_a_call_behind() { @is_on_schedule() }
   claim @has_slots_of(old self)
+  claim if (old self).is_at_most_a_call_behind() { @has_counted_down_from(old self) }
 
   if not @quiet_above < @size < @quiet_below { work += @take_step() }
 }
@@ -141,12 +148,15 @@ simd fn Index.take_step(edit self) -> Int {
   claim @size == old @size
   claim if (old self).is_at_most_a_call_behind() { @is_on_schedule() }
   claim @has_slots_of(old self)
+  claim if (old self).is_at_most_a_call_behind() { @has_counted_down_from(old self) }
 
   var work = 0
   if @resize is none { @resize_if_due() }
   if edit @resize is some(resize) {
     proof slots.a_move_can_go_on(resize.source, @newest, resize.boundary)
+    spec before = resize.source.remaining()
     resize.boundary = resize.source.move_front(resize.pace, edit @newest, edit work)
+    proof a_step_saves_a_call(before, resize.source.remaining(), resize.pace)
     if resize.source.remaining() == 0 { @end_resize() }
   }
 
@@ -230,3 +240,26 @@ spec fn Index.is_quiet_when_safe(self) -> Bool {
 
 // How far a resize will get, at the least, while the new array has room for another key.
 spec fn Index.groups_passed_in_time(self, pace: Int) -> Int { (@capacity() - 1 - @size) * pace }
+
+// The most calls that the resize can still take.
+pub spec fn Index.calls_left(self) -> Int {
+  resize = @resize else return 0
+  calls_to_pass(resize.source.remaining(), resize.pace)
+}
+
+spec fn calls_to_pass(group_count: Int, pace: Int) -> Int {
+  opaque
+
+  group_count.ceil_div(max(pace, 1))
+}
+
+pub spec fn Index.has_counted_down_from(self, before: Index) -> Bool {
+  not @is_resizing()
+    or 0 < @calls_left() < if before.is_resizing() { before.calls_left() } else { @size / 8 }
+}
+
+proof fn a_step_saves_a_call(before: Int, after: Int, pace: Int) {
+  claim if pace >= 1 and 0 < after <= before - pace {
+    0 < calls_to_pass(after, pace) < calls_to_pass(before, pace)
+  }
+}

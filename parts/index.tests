@@ -125,6 +125,14 @@ test "a resize is spread over an eighth as many calls as there are keys" {
   expect 256 + 28 <= trial.model.size < 256 + 32
 }
 
+test "a shrink is too, though its array has four times as many slots for each key" {
+  var trial = Trial { rng: random.new(1), hashes: :even }
+  while trial.model.size < 600 { trial.insert() }
+  while trial.model.size > 256 { trial.remove() }
+  while trial.index.is_resizing() { trial.remove() }
+  expect 256 - 32 < trial.model.size <= 256 - 28
+}
+
 test "a run is still found after the resize has freed the page that it overflowed from" {
   // An array that 8,192 keys fill has two pages, and these hashes' home is the first's last group.
   crowd = List.filled_by(100, n => u32((1 << 31) - 1 - n))
