@@ -18,14 +18,39 @@ pub type ShortKey {
   pub readonly middle: u64,
   pub readonly last: u64,
   last_at: Int where 0 <= it <= max_short_size - 8,
+  pub readonly key: ProofOnly<List<u8>>,
+}
+  claim @size == @key.size and @last_at == max(@size - 8, 0)
+  claim is_word_of(@first, @key, 0)
+    and is_word_of(@middle, @key, @last_at / 2)
+    and is_word_of(@last, @key, @last_at)
+
+spec fn is_word_of(word: u64, key: [u8], start: Int) -> Bool {
+  every at in 0..8 { byte_of(word, at) == (key.get(start + at) else 0) }
+}
+
+// Whether the bytes begin with the key, which is padded with zeros to a whole word.
+pub spec fn has_short_key(bytes: ShortBytes, key: [u8]) -> Bool {
+  opaque
+
+  key.size <= max_short_size
+    and every at in 0..max(key.size, 8) { bytes[at] == (key.get(at) else 0) }
 }
 
 pub inline fn ShortKey.new(key: [u8]) -> ShortKey {
   require key.size <= max_short_size
+  claim result.key == key
 
   if key.size < 8 {
     word = key.load_le64_padded()
-    return ShortKey { size: key.size, first: word, middle: word, last: word, last_at: 0 }
+    return ShortKey {
+      size: key.size,
+      first: word,
+      middle: word,
+      last: word,
+      last_at: 0,
+      key: proof_only(key),
+    }
   }
 
   last_at = key.size - 8
@@ -35,10 +60,13 @@ pub inline fn ShortKey.new(key: [u8]) -> ShortKey {
     middle: key.load_le64(last_at >> 1),
     last: key.load_le64(last_at),
     last_at,
+    key: proof_only(key),
   }
 }
 
 pub inline fn ShortKey.store(self, edit bytes: ShortBytes) {
+  claim has_short_key(bytes, @key) by { cases @last_at }
+
   bytes.store_le64(0, @first)
   bytes.store_le64(@last_at >> 1, @middle)
   bytes.store_le64(@last_at, @last)
@@ -46,9 +74,20 @@ pub inline fn ShortKey.store(self, edit bytes: ShortBytes) {
 
 // Returns whether this is what a key of the same size stored.
 pub inline fn ShortKey.is_stored_in(self, bytes: ShortBytes) -> Bool {
+  claim result == has_short_key(bytes, @key)
+
+  proof three_words_cover_a_key(self, bytes)
   first_change = @first ^ bytes.load_le64(0)
   middle_change = @middle ^ bytes.load_le64(@last_at >> 1)
   last_change = @last ^ bytes.load_le64(@last_at)
+  proof no_bit_differs(
+    @first,
+    bytes.load_le64(0),
+    @middle,
+    bytes.load_le64(@last_at >> 1),
+    @last,
+    bytes.load_le64(@last_at),
+  )
   (first_change | middle_change | last_change) == 0
 }
 
@@ -61,6 +100,7 @@ pub inline fn block_start(key_size: Size, block: Size) -> Size {
 
 pub inline fn are_long_keys_equal(a: [u8], b: [u8]) -> Bool {
   require a.size == b.size and a.size > max_short_size
+  claim result == (a == b)
 
   if a.size > max_four_block_size { return a == b }
   second = block_start(a.size, 1)
@@ -72,5 +112,40 @@ pub inline fn are_long_keys_equal(a: [u8], b: [u8]) -> Bool {
     (front_change | back_change) == 0
   })
 
+  prove (same == 0xffff)
+    == (is_same_block(a, b, 0)
+      and is_same_block(a, b, second)
+      and is_same_block(a, b, third)
+      and is_same_block(a, b, last))
   same == 0xffff
+}
+
+pub spec fn is_same_block(a: [u8], b: [u8], start: Int) -> Bool {
+  require 0 <= start and start + 16 <= min(a.size, b.size)
+  claim result == every at in start..start + 16 { a[at] == b[at] }
+
+  every at in 0..16 { a[start + at] == b[start + at] }
+}
+
+proof fn a_word_compares_its_bytes(word: u64, key: [u8], bytes: ShortBytes, start: Int) {
+  require 0 <= start <= max_short_size - 8, is_word_of(word, key, start)
+  claim (word == bytes.load_le64(start))
+    == every at in start..start + 8 { bytes[at] == (key.get(at) else 0) }
+
+  loaded_word_has_bytes(bytes, start)
+}
+
+proof fn three_words_cover_a_key(short: ShortKey, bytes: ShortBytes) {
+  claim has_short_key(bytes, short.key)
+    == (short.first == bytes.load_le64(0)
+      and short.middle == bytes.load_le64(short.last_at >> 1)
+      and short.last == bytes.load_le64(short.last_at))
+
+  a_word_compares_its_bytes(short.first, short.key, bytes, 0)
+  a_word_compares_its_bytes(short.middle, short.key, bytes, short.last_at >> 1)
+  a_word_compares_its_bytes(short.last, short.key, bytes, short.last_at)
+}
+
+proof fn no_bit_differs(a: u64, b: u64, c: u64, d: u64, e: u64, f: u64) {
+  claim (((a ^ b) | (c ^ d) | (e ^ f)) == 0) == (a == b and c == d and e == f)
 }

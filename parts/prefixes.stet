@@ -5,7 +5,9 @@
 // that's more. Keys only share a prefix if they're the same size.
 import masks
 import ./hash { Hasher }
-import ./keys { ShortBytes, max_four_block_size, max_short_size }
+import ./keys { ShortBytes, max_four_block_size, max_short_size, is_same_block }
+
+part proofs/prefixes
 
 const suffix_size = 21
 const max_prefix_size = 48
@@ -24,8 +26,20 @@ type Prefix { bytes: [u8; max_prefix_size], key_size: SplitSize, hash: u32, user
 
 // `numbers` finds a prefix by its hash.
 pub type Prefixes { list: List<Prefix>, numbers: Map<u32, u16>, free_numbers: List<u16> }
+  // A prefix that's in use, or that can still be found, is never given to another beginning.
+  claim every number in @free_numbers { number < @list.size and @list[number].user_count == 0 }
+  claim every later in 0..@free_numbers.size {
+    every at in 0..later { @free_numbers[at] != @free_numbers[later] }
+  }
+  claim every hash, number in @numbers {
+    number < @list.size and @list[number].hash == hash and not @free_numbers.has(number)
+  }
 
-pub fn Prefixes.new() -> Prefixes { Prefixes { list: [], numbers: Map(), free_numbers: [] } }
+pub fn Prefixes.new() -> Prefixes {
+  claim every number: Int { result.users(number) == 0 }
+
+  Prefixes { list: [], numbers: Map(), free_numbers: [] }
+}
 
 inline fn prefix_size(key_size: SplitSize) -> Int { max(key_size - suffix_size, 16) }
 
@@ -39,6 +53,7 @@ inline fn number_in(split: SplitBytes) -> u16 { split.load_le16(suffix_size) }
 // the key's size and not the prefix's, which would have to wait for memory.
 inline fn Prefix.begins(self, key: [u8]) -> Bool {
   require max_short_size < key.size <= max_four_block_size
+  claim result == @is_prefix_of(key)
 
   last = prefix_size(key.size) - 16
   middle = last >> 1
@@ -53,6 +68,7 @@ inline fn Prefix.begins(self, key: [u8]) -> Bool {
 // Returns whether this is the key that was split.
 pub inline fn Prefixes.is_split_of(self, split: SplitBytes, key: [u8]) -> Bool {
   require key.size > max_short_size
+  claim result == @holds(split, key)
 
   if key.size > max_four_block_size { return false }
   suffix = key[key.size - suffix_size..]
@@ -61,6 +77,7 @@ pub inline fn Prefixes.is_split_of(self, split: SplitBytes, key: [u8]) -> Bool {
     ((suffix[at] ^ split[at]) | (suffix[last + at] ^ split[last + at])) == 0
   })
 
+  prove (same == 0xffff) == (is_same_block(suffix, split, 0) and is_same_block(suffix, split, last))
   same == 0xffff and @list[number_in(split)].begins(key)
 }
 
@@ -70,6 +87,10 @@ pub inline fn Prefixes.join(
   split: SplitBytes,
   edit buffer: [u8; max_four_block_size],
 ) -> SplitSize {
+  claim every key: List<u8> {
+    if @holds(split, key) { buffer[..result] == key }
+  }
+
   prefix = @list[number_in(split)]
   size = prefix.key_size
   buffer[..max_prefix_size].copy_from(prefix.bytes)
@@ -81,6 +102,12 @@ pub inline fn Prefixes.join(
 // long, if there's no room for its prefix, or if another prefix has the same hash.
 pub inline fn Prefixes.add(edit self, key: [u8], hasher: Hasher, edit split: SplitBytes) -> Bool {
   require key.size > max_short_size
+  claim if result { @holds(split, key) }
+  claim every number: Int {
+    @users(number) == (old self).users(number) + Int(result and number == prefix_of(split))
+  }
+
+  claim @keeps_keys_of(old self)
 
   if key.size > max_four_block_size { return false }
   hash = prefix_hash(key, hasher)
@@ -94,6 +121,10 @@ pub inline fn Prefixes.add(edit self, key: [u8], hasher: Hasher, edit split: Spl
 }
 
 fn Prefixes.add_prefix(edit self, key: [u8], hash: u32) -> u16? {
+  claim if result is some(number) { @numbers.get(hash) == number }
+  claim every number: Int { @users(number) == (old self).users(number) }
+  claim @keeps_prefixes_of(old self)
+
   if @numbers.size == max_prefix_count { return none }
   var prefix = Prefix { bytes: [0; max_prefix_size], key_size: key.size, hash, user_count: 0 }
   size = prefix_size(key.size)
@@ -106,6 +137,12 @@ fn Prefixes.add_prefix(edit self, key: [u8], hash: u32) -> u16? {
 
 // Frees a key's prefix, unless another key uses it.
 pub inline fn Prefixes.remove(edit self, split: SplitBytes) {
+  claim every number: Int {
+    @users(number) == (old self).users(number) - Int(number == prefix_of(split))
+  }
+
+  claim @keeps_keys_of(old self)
+
   number = number_in(split)
   edit prefix = @list[number]
   prefix.user_count -= 1
@@ -113,6 +150,9 @@ pub inline fn Prefixes.remove(edit self, split: SplitBytes) {
 }
 
 fn Prefixes.free(edit self, number: u16) {
+  proved require @users(number) == 0 and not @free_numbers.has(number)
+  claim @list == old @list
+
   @numbers.swap_remove(@list[number].hash)
   @free_numbers.push(number)
 }
