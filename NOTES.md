@@ -4,7 +4,8 @@
 - **May a scan return a key twice?** The spec only says that it misses none. We allow a repeat, but
   only if a key that the scan hadn't reached yet was removed between two installments.
 - **What is "work"?** The spec gives no unit. We count the array slots that a call reads or writes,
-  mostly in whole groups of eight, and the entries that it hands to a scan. A key's length doesn't
+  in whole groups of eight, and the entries that it hands to a scan. A group counts once for each
+  search or change that touches it. A key's length doesn't
   count, and nor does the time that the allocator takes. Nor does keeping the lists of pages, which
   have about one item for 8,192 slots, or the table of at most 4,096 shared beginnings.
 - **Should a shrinking map free its memory?** It does. But the allocator returns memory to the system
@@ -20,12 +21,13 @@
 4. The old array is empty before the new one fills, so there are never three arrays, and no call has
    to finish a resize in a rush.
 5. No call makes me wait for the whole map to be copied, cleared or freed.
-6. The most work that the map reports is never less than what one of my calls did.
+6. The most work that the map reports is never less than what one of my calls did, even a `peek`.
 
 ## Other rules
 - An array is full when it has half as many keys as slots. It then doubles, and it halves when it's
   a quarter full, down to 16 slots.
-- A resize ends within an eighth as many calls as there were keys when it began.
+- A resize ends within an eighth as many calls as there were keys when it began. Calls that
+  only read the map, such as `peek`, don't count.
 - Shared beginnings are kept in the order that they come, and each until its last key goes. Their
   table doesn't shrink, and takes under 400 KB.
 - A scan's order is unspecified. A `limit` of 0 visits nothing.

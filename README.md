@@ -27,11 +27,11 @@ fn main() {
 | `GradualMap.new(seed)` | Makes an empty map. The seed is optional. |
 | `put(key, value)` | Sets a value, and returns the one it replaced. It fails with `Full` at 2^31 keys. |
 | `get(key)` | Returns a value, or none. It helps with a resize, so it needs a map that can be edited. |
-| `peek(key)` | The same for a read-only map. It doesn't help with a resize, and its work isn't counted. |
+| `peek(key)` | The same for a read-only map. It doesn't help with a resize, and never reads more than `most_work` already says. |
 | `remove(key)` | Removes a key, and returns its value. |
 | `start_scan()` | Returns an eight-byte bookmark. You can have any number of them, and drop one at any time. |
 | `scan(edit bookmark, limit, visit)` | Visits up to `limit` more keys. If `visit` fails, the bookmark stays at that key. |
-| `most_work` | The most steps that one call has taken. A step is an array slot read or written, or a key scanned. Slots are read eight at a time. |
+| `most_work` | The most steps that one call has taken. A step is an array slot read or written, or a key scanned. Slots are read eight at a time, so it starts at 8. |
 | `size()`, `capacity()`, `is_resizing()` | The number of keys, the number that fill the newest array, and whether there's an old one. |
 
 A scan visits every key that's in the map from its start to its finish, with the value that it has when it's visited. A key that's added or removed meanwhile may or may not be visited. **A key can come twice** if you remove one that the scan hasn't reached yet. Removing keys that it has already given you is safe from that.
@@ -49,7 +49,7 @@ These are for ten million keys of 15 bytes, on one core of a Xeon server. To rep
 | `get` | 90 ns | 0.1 ms | 125 ns | 0.1 ms |
 | `remove` | 215 ns | 1 ms | 260 ns | 16 ms |
 
-`most_work` was 176 there, and 230 at 150 million keys, so the slowest calls' time goes to the allocator and the operating system. On a map that fits in the cache, `remove` takes about half as long again as the standard Map's.
+`most_work` was 344 there, so the slowest calls' time goes to the allocator and the operating system. On a map that fits in the cache, `remove` takes about half as long again as the standard Map's.
 
 bench/game.stet times a game's table of names and paths: one map of two million keys, and two hundred of ten thousand. Its 36 million calls and its scans take about 3 s, the slowest call takes about 0.4 ms, and the program peaks at 105 MB. If no paths begin alike, that's up to 3.6 s, 0.6 ms and 138 MB.
 
@@ -63,14 +63,22 @@ Some pauses remain:
 The entries are in one list with no gaps, and a scan goes down that list, so a resize doesn't concern it (parts/entries.stet). A long key is split into its end and a beginning that it shares (parts/prefixes.stet), or else kept in a cell of its own (parts/long_keys.stet). The arrays hold each key's hash and its entry's position, and are searched by linear probing, a cache line of eight slots at a time (parts/slots.stet). Those groups are kept in order of hash, so a resize is a boundary that rises through the hashes, and each key belongs to just one array (parts/index.stet). Memory comes and goes in pages, so no array is allocated, cleared or freed in one piece (parts/paged.stet).
 
 ## What's proved, and what's tested
-Proved, for any keys and any order of calls:
-- A resize always ends before `size()` reaches `capacity()`, and `size()` is never more than `capacity()`. That the resize has moved every key by then is only tested.
+Proved, for any keys and any order of calls that return:
+- A resize always ends before `size()` reaches `capacity()`, and `size()` is never more than `capacity()`. It ends within an eighth as many calls of `put`, `get`, `remove` or `scan` as there were keys when it began.
+- The old array holds no key when it's dropped, and there are never three arrays.
+- The arrays lose no slot and make none up, whatever the hashes. An insertion or a removal changes just its own slot, and a resize only moves them. A search tries every slot that has its hash until one is accepted, whichever array holds it.
+- A short or a split key is stored as its bytes, and only that key compares equal to them. A shared beginning isn't reused while its count of users is above 0.
 - A scan ends, however many keys are added. It starts with `size()` entries to pass, and each installment that succeeds passes `limit` of them, or all that remain.
 - `put` only fails when there are 2^31 keys, and then changes nothing. No test gets that far.
+- `most_work` never falls.
+
+The proofs of `scan` cover the closures that this package's own programs pass. Most lemmas are in parts/proofs/.
 
 Only tested:
-- Each key has the value that was put last. The map is compared with the standard Map, on keys of many sizes and shapes, and each part with a plain list, even with hashes that all collide.
+- Each key has the value that was put last. The proofs above stop short of the entries and the cells, and of their agreeing with the arrays. The map is compared with the standard Map, on keys of many sizes and shapes, and each part with a plain list, even with hashes that all collide.
 - A scan misses no key, and repeats one only as described above.
-- `most_work` counts what it should, and stays under 200 while the map grows to three million keys and shrinks again, apart from a scan's own keys. With keys of ordinary size, no call allocates more than a few pages.
+- `most_work` covers the groups that each call had to search or change, and the longest search that a `peek` could make. It stays within 300 while the map grows to three million keys and shrinks again, apart from a scan's own keys.
+- With keys of ordinary size, a call allocates at most a page of slots (64 KB), one of entries (512 KB), and one of cells (256 KB) or a larger table of beginnings. As the map shrinks, it's only the page of slots.
+- Another seed spreads out keys that were made to collide.
 
 Many indexes and sums are checked as the code runs, and aren't proved. A bug there would panic.
