@@ -64,19 +64,19 @@ The entries are in one list with no gaps, and a scan goes down that list, so a r
 
 ## What's proved, and what's tested
 Proved, for any keys and any order of calls that return:
+- A key has one current value, whichever array holds it and whatever the hashes. `get`, `peek`, `put` and `remove` return the value that was put last, or none if the key was removed or never put. No call changes another key's value.
+- A scan misses no key. Every key starts out ahead of the bookmark, and while it stays in the map, it only gets behind it by being visited. None is ahead once the bookmark is done. A scan only visits keys that are in the map, with their current values.
 - A resize always ends before `size()` reaches `capacity()`, and `size()` is never more than `capacity()`. It ends within an eighth as many calls of `put`, `get`, `remove` or `scan` as there were keys when it began.
 - The old array holds no key when it's dropped, and there are never three arrays.
-- The arrays lose no slot and make none up, whatever the hashes. An insertion or a removal changes just its own slot, and a resize only moves them. A search tries every slot that has its hash until one is accepted, whichever array holds it.
-- A short or a split key is stored as its bytes, and only that key compares equal to them. A shared beginning isn't reused while its count of users is above 0.
 - A scan ends, however many keys are added. It starts with `size()` entries to pass, and each installment that succeeds passes `limit` of them, or all that remain.
 - `put` only fails when there are 2^31 keys, and then changes nothing. No test gets that far.
 - `most_work` never falls.
 
-The proofs of `scan` cover the closures that this package's own programs pass. Most lemmas are in parts/proofs/.
+The proofs of `scan` cover the closures that this package's own programs pass. They stop at `hand_over`, the one-line function that calls `visit`. Most lemmas are in proofs/ and parts/proofs/.
 
 Only tested:
-- Each key has the value that was put last. The proofs above stop short of the entries and the cells, and of their agreeing with the arrays. The map is compared with the standard Map, on keys of many sizes and shapes, and each part with a plain list, even with hashes that all collide.
-- A scan misses no key, and repeats one only as described above.
+- Calls do return, and don't panic or loop forever. The map is compared with the standard Map, on keys of many sizes and shapes, and each part with a plain list, even with hashes that all collide.
+- A scan repeats a key only as described above.
 - `most_work` covers the groups that each call had to search or change, and the longest search that a `peek` could make. It stays within 300 while the map grows to three million keys and shrinks again, apart from a scan's own keys.
 - With keys of ordinary size, a call allocates at most a page of slots (64 KB), one of entries (512 KB), and one of cells (256 KB) or a larger table of beginnings. As the map shrinks, it's only the page of slots.
 - Another seed spreads out keys that were made to collide.

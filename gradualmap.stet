@@ -7,13 +7,17 @@
 
 pub module
 
-import ./parts/entries { Entries }
+import ./parts/entries {
+  Entries, Item, copies_in, hand_over, has_hashes, is_swap_removal, positions_lead_back,
+}
 import ./parts/group { Hash, Slot, group_size }
 import ./parts/hash { Hasher }
 import ./parts/index { Index, max_size }
 import ./parts/keys { ShortKey, max_four_block_size, max_short_size }
 import ./parts/position { Position }
 import ./parts/slots { Probe }
+
+part proofs/gradualmap
 
 // The entries are kept in one list with no gaps, and the index's arrays say where each key is. So a
 // resize moves eight bytes for each key, and never touches a key or a value.
@@ -25,6 +29,19 @@ pub type GradualMap {
   // it scanned. It starts at what a `peek` into an empty map reads.
   pub readonly most_work: Int = group_size,
 }
+  // Each key has one entry, and the index has one slot for each entry, under its key's hash.
+  claim @entries.is_valid()
+    and has_no_key_twice(@entries.items)
+    and has_hashes(@entries.items, @hasher)
+  claim every slot: Slot { @index.copies(slot) == copies_in(@entries.items, slot) }
+  claim every pub method {
+    // No key that stays in the map gets behind any scan.
+    every kept: List<u8> {
+      every mark: Bookmark {
+        if (old self).is_ahead(kept, mark) and @value_of(kept) is not none { @is_ahead(kept, mark) }
+      }
+    }
+  }
   claim every pub method { @most_work >= old @most_work }
   claim every pub method {
     // The old array is gone before the new one is full, and no array is ever more than full.
@@ -41,6 +58,18 @@ pub type GradualMap {
         < if (old self).is_resizing() { (old self).calls_left() } else { @size() / 8 }
     }
   }
+
+// A key's one current value.
+pub spec fn GradualMap.value_of(self, key: [u8]) -> Int? {
+  @entries.items[try find_key(@entries.items, key)].value
+}
+
+// Whether a scan has yet to reach a key that's in the map. That's never so of one that's done.
+pub spec fn GradualMap.is_ahead(self, key: [u8], bookmark: Bookmark) -> Bool {
+  claim if result { not bookmark.is_done() }
+
+  find_key(@entries.items, key) is some(number) and number < bookmark.remaining
+}
 
 // The most calls that a resize can still take, not counting those that only read the map.
 pub spec fn GradualMap.calls_left(self) -> Int { @index.calls_left() }
@@ -63,6 +92,7 @@ Full is Shown {
 // beforehand which keys collide.
 pub fn GradualMap.new(seed: u64 = 0) -> GradualMap {
   claim result.size() == 0 and result.is_on_schedule()
+  claim every key: List<u8> { result.value_of(key) is none }
 
   GradualMap { entries: Entries.new(), index: Index.new(), hasher: Hasher.new(seed) }
 }
@@ -78,6 +108,9 @@ pub fn GradualMap.is_resizing(self) -> Bool { @index.is_resizing() }
 
 // Returns a key's value. It edits the map because it does its share of a resize.
 pub inline fn GradualMap.get(edit self, key: [u8]) -> Int? {
+  claim result == @value_of(key)
+  claim every other: List<u8> { @value_of(other) == (old self).value_of(other) }
+
   // The fewer instructions a call has, the more calls can wait for memory at once. So each kind of
   // key gets its own copy of the code.
   if key.size <= max_short_size { @get_short(key) } else { @get_long(key) }
@@ -85,23 +118,33 @@ pub inline fn GradualMap.get(edit self, key: [u8]) -> Int? {
 
 simd fn GradualMap.get_short(edit self, key: [u8]) -> Int? {
   require key.size <= max_short_size
+  claim result == @value_of(key) and @entries.items == old @entries.items
 
   @get_at_a_glance(key)
 }
 
 simd fn GradualMap.get_long(edit self, key: [u8]) -> Int? {
   require key.size > max_short_size
+  claim result == @value_of(key) and @entries.items == old @entries.items
 
   @get_at_a_glance(key)
 }
 
 inline fn GradualMap.get_at_a_glance(edit self, key: [u8]) -> Int? {
+  claim result == @value_of(key) and @entries.items == old @entries.items
+
   // A glance reads one group, and `most_work` is never less than that.
-  if not @is_resizing() and @glance(key) is some(found) { return found.value }
+  if not @is_resizing() and @glance(key) is some(found) {
+    proof a_search_finds_the_value(self, key, found)
+    return found.value
+  }
+
   @get_in_full(key)
 }
 
 simd fn GradualMap.get_in_full(edit self, key: [u8]) -> Int? {
+  claim result == @value_of(key) and @entries.items == old @entries.items
+
   var work = 0
   value = @find(key, edit work).value
   @end_call(work)
@@ -111,6 +154,8 @@ simd fn GradualMap.get_in_full(edit self, key: [u8]) -> Int? {
 // Returns a key's value, for code that can only read the map. It doesn't help with a resize. It
 // can't raise `most_work`, and needn't, since the call that built a run read as much of it.
 pub simd fn GradualMap.peek(self, key: [u8]) -> Int? {
+  claim result == @value_of(key)
+
   var work = 0
   @find(key, edit work).value
 }
@@ -118,6 +163,13 @@ pub simd fn GradualMap.peek(self, key: [u8]) -> Int? {
 // Sets a key's value, and returns the one that it replaced.
 pub simd fn GradualMap.put(edit self, key: [u8], value: Int) -> ignorable Int? fails Full {
   claim if fails { @size() == 1 << 31 and identical(self, old self) }
+  claim if succeeds {
+    result == (old self).value_of(key) and @value_of(key) == value
+  }
+
+  claim every other: List<u8> {
+    other == key or @value_of(other) == (old self).value_of(other)
+  }
 
   var work = 0
   found = @find(key, edit work)
@@ -135,6 +187,11 @@ pub simd fn GradualMap.put(edit self, key: [u8], value: Int) -> ignorable Int? f
 
 // Removes a key, and returns the value that it had.
 pub simd fn GradualMap.remove(edit self, key: [u8]) -> ignorable Int? {
+  claim result == (old self).value_of(key) and @value_of(key) is none
+  claim every other: List<u8> {
+    other == key or @value_of(other) == (old self).value_of(other)
+  }
+
   var work = 0
   found = @find(key, edit work)
   if found.probe.position is some(position) {
@@ -142,6 +199,12 @@ pub simd fn GradualMap.remove(edit self, key: [u8]) -> ignorable Int? {
     @entries.swap_remove(key.size, position, @hasher, (hash, from, to) => {
       @index.repoint(hash, from, to, edit work)
     })
+
+    proof a_removal_keeps_the_rest(
+      @entries.items,
+      old @entries.items,
+      (old @entries).number_at(key.size, position),
+    )
   }
 
   @end_call(work)
@@ -162,6 +225,7 @@ pub fn Bookmark.is_done(self) -> Bool { @remaining == 0 }
 // another was removed before the scan had reached it.
 pub fn GradualMap.start_scan(self) -> Bookmark {
   claim result.remaining == @size()
+  claim every key: List<u8> { @is_ahead(key, result) == (@value_of(key) is not none) }
 
   Bookmark { remaining: @entries.size() }
 }
@@ -174,6 +238,16 @@ pub fn GradualMap.scan<E>(
   limit: Size,
   visit: fn([u8], Int) fails E,
 ) fails E {
+  // It only passes a key by visiting it, and only visits keys with their current values.
+  claim every key: List<u8> {
+    if (old self).is_ahead(key, old bookmark) and not @is_ahead(key, bookmark) {
+      hand_over(key) returned _
+    }
+  }
+
+  claim before hand_over(key, value) { (old self).value_of(key) == value }
+  claim every key: List<u8> { @value_of(key) == (old self).value_of(key) }
+
   // A scan ends, however many keys are added between its installments.
   claim if succeeds { bookmark.remaining <= max(old bookmark.remaining - limit, 0) }
 
@@ -188,6 +262,11 @@ pub fn GradualMap.scan<E>(
 
   bookmark.remaining = start
   while bookmark.remaining > end {
+    invariant end <= bookmark.remaining <= start
+    invariant every number in bookmark.remaining..start {
+      hand_over(@entries.items[number].key) returned _
+    }
+
     decreases bookmark.remaining
 
     @entries.visit(bookmark.remaining - 1, visit)
@@ -200,17 +279,23 @@ type Found { hash: Hash, probe: Probe, value: Int? }
 // A slot doesn't say which shelf a key's cell is on. If another key's slot has the same hash and
 // position, this may find that one instead, which does as well.
 inline fn GradualMap.find(self, key: [u8], edit work: Int) -> Found {
+  claim @has_searched(key, result) and result.value == @value_of(key)
+
   if @glance(key) is some(found) {
+    proof a_search_finds_the_value(self, key, found)
     work += group_size
     return found
   }
 
   (found, search_work) = @search(key)
+  proof a_search_finds_the_value(self, key, found)
   work += search_work
   found
 }
 
 inline fn GradualMap.glance(self, key: [u8]) -> Found? {
+  claim if result is some(found) { @has_searched(key, found) }
+
   if key.size <= max_short_size {
     short = ShortKey.new(key)
     return @glance_by(@hasher.hash_short(short), at => @entries.short_value(at, short))
@@ -227,11 +312,21 @@ inline fn GradualMap.glance_by(self, hash: Hash, value_at: fn(Position) -> Int?)
 }
 
 simd fn GradualMap.search(self, key: [u8]) -> (Found, Int) {
+  claim @has_searched(key, result.0)
+
   var work = 0
   hash = @hasher.hash(key)
-  probe = @index.find(hash, edit work, position => @entries.value(position, key) is not none)
-  value = if probe.position is some(position) { @entries.value(position, key) } else { none }
+  probe = @index.find(hash, edit work, position => @has_key_at(position, key) != false)
+  position = probe.position else return (Found { hash, probe, value: none }, work)
+  value = @entries.value(position, key) else panic("a search found another key")
   (Found { hash, probe, value }, work)
+}
+
+// This is never none. To a proof it's none if the call panics, so `false` shows that it didn't.
+inline fn GradualMap.has_key_at(self, position: Position, key: [u8]) -> Bool? {
+  claim result == (@entries.value_at(position, key) is not none)
+
+  @entries.value(position, key) is not none
 }
 
 // Does the call's share of a resize, and records all the work that the call did.

@@ -3,13 +3,15 @@
 // A short key is kept in its entry. A long one is split if it can be, so that its entry has the end
 // of it, and names a prefix that it shares. Otherwise it's kept in a cell, and its entry is only
 // there for scans.
-import ./group { Hash }
+import ./group { Hash, Slot }
 import ./hash { Hasher }
-import ./keys { ShortBytes, ShortKey, max_four_block_size, max_short_size }
-import ./long_keys { LongKeys, Place }
+import ./keys { ShortBytes, ShortKey, has_short_key, max_four_block_size, max_short_size }
+import ./long_keys { LongKeys, Place, a_cell_has_one_key, has_key, shelf_of }
 import ./paged { Paged }
 import ./position { Number, Position, max_count }
-import ./prefixes { Prefixes }
+import ./prefixes { Prefixes, a_split_has_one_key, prefix_of }
+
+part proofs/entries
 
 // An entry takes half of a cache line. `form` is a short key's size, or one of the two below. If
 // the key is in a cell, `bytes` has its size and its cell.
@@ -22,7 +24,31 @@ const blank_entry = Entry { bytes: [0; max_short_size], form: cell_form, value: 
 const cell_at = 8
 
 inline fn Entry.place(self) -> Place {
+  claim result.key_size == size_in(@bytes) and result.cell == cell_in(@bytes)
+
   Place { key_size: Int(@bytes.load_le64(0)), cell: @bytes.load_le32(cell_at) }
+}
+
+inline fn write_place(edit bytes: ShortBytes, key_size: Size, cell: Number) {
+  claim size_in(bytes) == key_size and cell_in(bytes) == cell
+
+  bytes.store_le64(0, u64(key_size))
+  bytes.store_le32(cell_at, cell)
+}
+
+inline fn set_cell(edit list: Paged<Entry, page_bits>, number: Number, cell: Number) {
+  claim list.size == old list.size and list.passed == old list.passed
+  claim every other in 0..list.size {
+    other == number or list.item(other) == (old list).item(other)
+  }
+
+  claim list.item(number) is some(now)
+    and (old list).item(number) is some(was)
+    and now.form == was.form
+    and size_in(now.bytes) == size_in(was.bytes)
+    and cell_in(now.bytes) == cell
+
+  list.at(number).bytes.store_le32(cell_at, cell)
 }
 
 // A page takes 512 KB. The allocator gets its first 32 MB of such blocks straight from the system,
@@ -30,40 +56,73 @@ inline fn Entry.place(self) -> Place {
 // 0.8 ms with 256 KB, and 4 ms with less.
 const page_bits = 14
 
-pub type Entries { list: Paged<Entry, page_bits>, prefixes: Prefixes, long_keys: LongKeys }
+pub type Entries {
+  list: Paged<Entry, page_bits>,
+  prefixes: Prefixes,
+  long_keys: LongKeys,
+  pub readonly items: ProofOnly<List<Item>> = proof_only([]),
+}
+
+// A key whose position has changed.
+pub data Move { hash: Hash, from: Position, to: Position }
 
 pub fn Entries.new() -> Entries {
+  claim result.is_valid() and result.items.is_empty()
+
   Entries { list: Paged.new(), prefixes: Prefixes.new(), long_keys: LongKeys.new() }
 }
 
 pub inline fn Entries.size(self) -> Size { @list.size }
 
+// Every visit goes through here, since a claim can name this function's calls and not a closure's.
+pub inline fn hand_over<E>(key: [u8], value: Int, visit: fn([u8], Int) fails E) fails E {
+  visit(key, value)
+}
+
 // Calls `visit` with an entry's key and value.
 pub inline fn Entries.visit<E>(self, number: Size, visit: fn([u8], Int) fails E) fails E {
+  proved require @is_valid() and number < @items.size
+  claim before hand_over(key, value) { key == @items[number].key and value == @items[number].value }
+  claim if succeeds { hand_over(@items[number].key) returned _ }
+
+  prove @is_valid_but(-1) and @is_stored(number)
+
   entry = @list.at(number)
   if entry.form <= max_short_size {
-    visit(entry.bytes[..entry.form], entry.value)
+    hand_over(entry.bytes[..entry.form], entry.value, visit)
   } else if entry.form == split_form {
     var buffer = [u8(0); max_four_block_size]
     size = @prefixes.join(entry.bytes, edit buffer)
-    visit(buffer[..size], entry.value)
+    hand_over(buffer[..size], entry.value, visit)
   } else {
     place = entry.place()
-    visit(@long_keys.key(place), @long_keys.value(place))
+    hand_over(@long_keys.key(place), @long_keys.value(place), visit)
   }
 }
 
 // These return the value at a position, if it has the key. The position may be that of a key of
 // another size, and so mean nothing for this one.
 pub inline fn Entries.short_value(self, position: Position, key: ShortKey) -> Int? {
+  proved require @is_valid()
+  claim result == @value_at(position, key.key)
+
   :entry(number) = position.location() else return none
   entry = try @list.get(number)
   if entry.form == key.size and key.is_stored_in(entry.bytes) { entry.value } else { none }
 }
 
 pub inline fn Entries.long_value(self, position: Position, key: [u8]) -> Int? {
+  require key.size > max_short_size
+  proved require @is_valid()
+  claim result == @value_at(position, key)
+
+  proof a_position_has_one_key(self, position, key)
+
   match position.location() {
-    :cell(cell) => @long_keys.value_if_equal(cell, key, owner => @list.at(owner).place().key_size)
+    :cell(cell) => {
+      (value, owner) = try @long_keys.match_key(cell, key)
+      if key.size < 256 or @list.at(owner).place().key_size == key.size { value } else { none }
+    }
     :entry(number) => {
       entry = try @list.get(number)
       has_key = entry.form == split_form and @prefixes.is_split_of(entry.bytes, key)
@@ -73,15 +132,31 @@ pub inline fn Entries.long_value(self, position: Position, key: [u8]) -> Int? {
 }
 
 pub inline fn Entries.value(self, position: Position, key: [u8]) -> Int? {
+  proved require @is_valid()
+  claim result == @value_at(position, key)
+
   if key.size > max_short_size { return @long_value(position, key) }
   @short_value(position, ShortKey.new(key))
 }
 
 pub inline fn Entries.set_value(edit self, key_size: Size, position: Position, value: Int) {
+  spec own = (old self).number_at(key_size, position)
+
+  proved require @is_valid() and @has_position(key_size, position)
+  claim @is_valid()
+    and @items == (old @items).with_item_at(own, Item { ..(old @items)[own], value })
+
+  prove @is_valid_but(-1) and @is_stored(own)
+  @items = proof_only(@items.with_item_at(own, Item { ..@items[own], value }))
+
   match position.location() {
     :entry(number) => @list.at(number).value = value
     :cell(cell) => @long_keys.set_value(Place { key_size, cell }, value)
   }
+
+  prove every other in 0..@size() { other == own or @entry(other) == (old self).entry(other) }
+  prove @is_stored(own)
+  prove @is_valid_but(-1)
 }
 
 // Adds a last entry, and returns the key's position.
@@ -92,8 +167,31 @@ pub inline fn Entries.push(
   value: Int,
   hasher: Hasher,
 ) -> ignorable Position {
+  spec number = (old self).size()
+
   require @size() < max_count
+  proved require @is_valid()
   claim @size() == (old self).size() + 1
+  claim @is_valid() and @items == old @items + [@items[number]]
+  claim @items[number].key == key
+    and @items[number].value == value
+    and @items[number].slot == Slot { hash, position: result }
+
+  proof prefixes_are_in_use(self)
+  position = @store(key, hash, value, hasher)
+  @items = proof_only(@items + [item_for(@entry(number), key, value, Slot { hash, position })])
+  prove every other in 0..number { (old self).is_stored(other) and @is_stored(other) }
+  prove @is_valid_but(-1)
+  position
+}
+
+inline fn Entries.store(edit self, key: [u8], hash: Hash, value: Int, hasher: Hasher) -> Position {
+  spec last = (old self).size()
+
+  proved require @list.passed == 0
+  claim @size() == last + 1 and @list.passed == 0 and @items == old @items
+  claim every other in 0..last { @entry(other) == (old self).entry(other) }
+  claim @has_added(old self, item_for(@entry(last), key, value, Slot { hash, position: result }))
 
   number = u32(@list.size)
   @list.push(blank_entry)
@@ -111,8 +209,7 @@ pub inline fn Entries.push(
   }
 
   cell = @long_keys.add(key, hash, value, number)
-  entry.bytes.store_le64(0, u64(key.size))
-  entry.bytes.store_le32(cell_at, cell)
+  write_place(edit entry.bytes, key.size, cell)
   Position.of_cell(cell)
 }
 
@@ -126,45 +223,119 @@ pub inline fn Entries.swap_remove(
   hasher: Hasher,
   repoint: fn(Hash, Position, Position),
 ) {
-  claim @size() == (old self).size() - 1
+  proved require @is_valid() and @has_position(key_size, position) and has_hashes(@items, hasher)
 
-  number: Number = match position.location() {
-    :entry(own) => {
-      if key_size > max_short_size { @prefixes.remove(@list.at(own).bytes) }
-      own
-    }
-    :cell(cell) => {
-      place = Place { key_size, cell }
-      owner = @long_keys.owner(place)
-      if @long_keys.swap_remove(place) is some(moved) {
-        @list.at(moved.owner).bytes.store_le32(cell_at, cell)
-        repoint(moved.hash, Position.of_cell(moved.from), position)
-      }
+  (number, cell_move) = @release(key_size, position)
+  if cell_move is some(moved) { repoint(moved.hash, moved.from, moved.to) }
+  if @fill_gap(number, hasher) is some(moved) { repoint(moved.hash, moved.from, moved.to) }
+}
 
-      owner
+// Gives up a key's prefix or its cell, and returns the number of its entry.
+inline fn Entries.release(edit self, key_size: Size, position: Position) -> (Number, Move?) {
+  proved require @is_valid() and @has_position(key_size, position)
+  claim result.0 == (old self).number_at(key_size, position)
+    and @is_release(old self, result.0, result.1)
+
+  proof prefixes_are_in_use(self)
+  prove @is_stored(@number_at(key_size, position))
+  match position.location() {
+    :entry(number) => {
+      if key_size > max_short_size { @prefixes.remove(@list.at(number).bytes) }
+      @items = proof_only(@items.with_item_at(number, Item { ..@items[number], prefix: -1 }))
+      prove @is_valid_but(number)
+      (number, none)
     }
+    :cell(cell) => @release_cell(Place { key_size, cell })
+  }
+}
+
+inline fn Entries.release_cell(edit self, place: Place) -> (Number, Move?) {
+  spec shelf = shelf_of(place.key_size)
+
+  proved require @is_valid_but(-1) and place.cell < @long_keys.count(shelf)
+  claim result.0 == (old @long_keys).at_place(place).owner
+    and @is_release(old self, result.0, result.1)
+
+  owner = @long_keys.owner(place)
+  prove @is_owned(shelf, place.cell, -1) and @is_stored(owner)
+  moved = @long_keys.swap_remove(place) else {
+    prove every other in 0..@size() {
+      (old self).is_stored(other) and (other == owner or @is_stored(other))
+    }
+
+    prove @is_valid_but(owner)
+    return (owner, none)
   }
 
+  prove (old self).is_owned(shelf, moved.from, -1) and (old self).is_stored(moved.owner)
+  to = Position.of_cell(place.cell)
+  set_cell(edit @list, moved.owner, place.cell)
+  @items = proof_only(
+    @items.with_item_at(moved.owner, Item {
+      ..@items[moved.owner],
+      slot: Slot { hash: moved.hash, position: to },
+    })
+  )
+  prove @is_stored(moved.owner)
+  prove every other in 0..@size() {
+    (old self).is_stored(other) and (other == owner or @is_stored(other))
+  }
+
+  prove @is_valid_but(owner)
+  (owner, Move { hash: moved.hash, from: Position.of_cell(moved.from), to })
+}
+
+inline fn Entries.fill_gap(edit self, number: Number, hasher: Hasher) -> Move? {
+  proved require @has_gap(number) and number < @items.size and has_hashes(@items, hasher)
+  claim @size() == (old self).size() - 1
+  claim @is_valid() and is_swap_removal(@items, old @items, number)
+  claim every slot: Slot {
+    copies_in(@items, slot) + Int(slot == (old @items)[number].slot)
+      == copies_in(old @items, slot) + gain(result, slot)
+  }
+
+  prove @is_valid_but(number)
   last = u32(@list.size - 1)
+  var moved: Move? = none
+  spec var item = @items[last]
   if number != last {
+    prove @is_stored(last)
     entry = @list.at(last)
+    prove entry == @entry(last)
     if entry.form == cell_form {
       @long_keys.set_owner(entry.place(), number)
     } else {
-      repoint(@hash_of(entry, hasher), Position.of_entry(last), Position.of_entry(number))
+      to = Position.of_entry(number)
+      moved = Move { hash: @hash_of(last, hasher), from: Position.of_entry(last), to }
+      spec item = Item { ..item, slot: Slot { ..item.slot, position: to } }
     }
   }
 
   @list.swap_remove(number)
+  @items = proof_only(@items.with_item_at(number, item)[..last])
+  prove number == last or @is_stored(number)
+  prove every other in 0..@size() {
+    other == number or ((old self).is_stored(other) and @is_stored(other))
+  }
+
+  prove @is_valid_but(-1)
+  moved
 }
 
 // Returns the hash of a key that has no cell.
-inline fn Entries.hash_of(self, entry: Entry, hasher: Hasher) -> Hash {
+inline fn Entries.hash_of(self, number: Number, hasher: Hasher) -> Hash {
+  proved require @is_stored(number) and @entry(number).form != cell_form
+  claim result == hasher.hash_for(@items[number].key)
+
+  entry = @list.at(number)
+  prove entry == @entry(number)
   if entry.form <= max_short_size {
-    return hasher.hash_short(ShortKey.new(entry.bytes[..entry.form]))
+    prove entry.bytes[..entry.form] == @items[number].key
+    return hasher.hash(entry.bytes[..entry.form])
   }
 
   var buffer = [u8(0); max_four_block_size]
   size = @prefixes.join(entry.bytes, edit buffer)
-  hasher.hash_long(buffer[..size])
+  prove buffer[..size] == @items[number].key
+  hasher.hash(buffer[..size])
 }

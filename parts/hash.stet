@@ -17,6 +17,13 @@ pub fn Hasher.new(seed: u64) -> Hasher {
   }
 }
 
+// A key's hash, for proofs that only need it to be the same each time.
+pub spec fn Hasher.hash_for(self, key: [u8]) -> u32 {
+  opaque
+
+  if key.size <= Size.max_items() { @hash(key) } else { 0 }
+}
+
 pub inline fn Hasher.hash(self, key: [u8]) -> Hash {
   if key.size <= max_short_size { @hash_short(ShortKey.new(key)) } else { @hash_long(key) }
 }

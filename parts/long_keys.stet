@@ -5,7 +5,9 @@
 // shelf of equal cells, whose memory comes and goes in large pages.
 import ./group { Hash }
 import ./keys { are_long_keys_equal, max_short_size }
-import ./position { Number }
+import ./position { Number, max_count }
+
+part proofs/long_keys
 
 // A cell has the value, the hash, the number of the entry that owns it, the low byte of the key's
 // size, and then the key.
@@ -26,6 +28,7 @@ pub data Place { key_size: LongSize, cell: Number }
 // The key that has moved from the cell `from` to fill a gap.
 pub data Moved { hash: Hash, owner: Number, from: Number }
 
+type CellCount = u32 where it <= max_count
 type PageBits = Int where 0 <= it <= page_size_bits
 type Stride = Int where 0 <= it <= 1 << page_size_bits
 
@@ -35,13 +38,19 @@ type Shelf {
   cell_size: Size,
   page_bits: PageBits,
   stride: Stride,
-  cell_count: u32 = 0,
+  cell_count: CellCount = 0,
   pages: List<List<u8>> = [],
 }
+  claim @cell_size >= header_size and (@page_bits == 0 or @stride == @cell_size)
 
 pub type LongKeys { shelves: List<Shelf> }
+  claim every number, shelf in @shelves { shelf.cell_size == exact_cell_size(number) }
 
-pub fn LongKeys.new() -> LongKeys { LongKeys { shelves: [] } }
+pub fn LongKeys.new() -> LongKeys {
+  claim every shelf: Int { result.count(shelf) == 0 }
+
+  LongKeys { shelves: [] }
+}
 
 // There are eight sizes of cell for each doubling: 36, 40, 44, and so on to 64, and then 72, 80.
 fn cell_size_of(shelf: Size) -> Size { (9 + shelf % 8) << (shelf / 8 + 2) }
@@ -69,66 +78,128 @@ inline fn Shelf.cell(self, cell: Number, key_size: Size = 0) -> edit [u8] {
   @pages[Int(cell) >> @page_bits][start..start + header_size + key_size]
 }
 
-inline fn LongKeys.cell(self, place: Place) -> edit [u8] {
-  @shelves[shelf_for(place.key_size)].cell(place.cell, place.key_size)
+inline fn Shelf.read_cell(self, cell: Number, key_size: Size = 0) -> [u8] {
+  proved require header_size + key_size <= @cell_size
+  claim result == @bytes_of(cell)[..header_size + key_size]
+
+  @cell(cell, key_size)
 }
 
-pub inline fn LongKeys.key(self, place: Place) -> [u8] { @cell(place)[header_size..] }
+inline fn LongKeys.cell(self, place: Place) -> [u8] {
+  claim result.size == header_size + place.key_size
+  claim @shelves.get(shelf_of(place.key_size)) is some(shelf)
+    and result.is_prefix_of(shelf.bytes_of(place.cell))
+
+  proof a_key_fits_its_cell(place.key_size)
+  @shelves[shelf_for(place.key_size)].read_cell(place.cell, place.key_size)
+}
+
+inline fn Shelf.set_value(edit self, cell: Number, value: Int) {
+  claim @differs_only_at(old self, cell) and @cell_count == old @cell_count
+  claim cell_in(@bytes_of(cell)) == Cell { ..cell_in((old self).bytes_of(cell)), value }
+
+  proof cells_are_apart(self, cell)
+  @cell(cell).store_le64(value_at, u64.wrap(value))
+}
+
+inline fn Shelf.set_owner(edit self, cell: Number, owner: Number) {
+  claim @differs_only_at(old self, cell) and @cell_count == old @cell_count
+  claim cell_in(@bytes_of(cell)) == Cell { ..cell_in((old self).bytes_of(cell)), owner }
+
+  proof cells_are_apart(self, cell)
+  @cell(cell).store_le32(owner_at, owner)
+}
+
+pub inline fn LongKeys.key(self, place: Place) -> [u8] {
+  claim result.size == place.key_size
+  claim every key: List<u8> {
+    if key.size == place.key_size and has_key(@at_place(place).rest, key) { result == key }
+  }
+
+  @cell(place)[header_size..]
+}
 
 pub inline fn LongKeys.value(self, place: Place) -> Int {
+  claim result == @at_place(place).value
+
   Int.wrap(@cell(place).load_le64(value_at))
 }
 
 pub inline fn LongKeys.set_value(edit self, place: Place, value: Int) {
-  @cell(place).store_le64(value_at, u64.wrap(value))
+  claim @is_edit_of(old self, place, 0)
+  claim @at_place(place) == Cell { ..(old self).at_place(place), value }
+
+  @shelves[shelf_for(place.key_size)].set_value(place.cell, value)
 }
 
-pub inline fn LongKeys.owner(self, place: Place) -> Number { @cell(place).load_le32(owner_at) }
+pub inline fn LongKeys.owner(self, place: Place) -> Number {
+  claim result == @at_place(place).owner
+
+  @cell(place).load_le32(owner_at)
+}
 
 pub inline fn LongKeys.set_owner(edit self, place: Place, owner: Number) {
-  @cell(place).store_le32(owner_at, owner)
+  claim @is_edit_of(old self, place, 0)
+  claim @at_place(place) == Cell { ..(old self).at_place(place), owner }
+
+  @shelves[shelf_for(place.key_size)].set_owner(place.cell, owner)
 }
 
-// Returns a cell's value if it has this key. The cell needn't exist.
+// Returns a cell's value and owner if it has this key. The cell needn't exist.
 //
-// The low byte settles the size of a key of under 256 bytes. For a longer one, `size_of` gives the
-// size of an owner's key.
-pub inline fn LongKeys.value_if_equal(
-  self,
-  cell: Number,
-  key: [u8],
-  size_of: fn(Number) -> Int,
-) -> Int? {
-  require key.size > max_short_size
+// The low byte settles the size of a key of under 256 bytes. For a longer one, the caller has to
+// ask the owner.
+pub inline fn LongKeys.match_key(self, cell: Number, key: [u8]) -> (Int, u32)? {
+  spec found = @at(shelf_of(key.size), cell)
 
+  require key.size > max_short_size
+  claim (result is not none) == (cell < @count(shelf_of(key.size)) and has_key(found.rest, key))
+  claim if result is some((value, owner)) { value == found.value and owner == found.owner }
+
+  proof a_key_fits_its_cell(key.size)
   shelf = try @shelves.get(shelf_for(key.size))
   if cell >= shelf.cell_count { return none }
-  bytes = shelf.cell(cell, key.size)
+  bytes = shelf.read_cell(cell, key.size)
   if bytes[size_at] != u8.wrap(key.size) { return none }
   if not are_long_keys_equal(key, bytes[header_size..]) { return none }
-  if key.size >= 256 and size_of(bytes.load_le32(owner_at)) != key.size { return none }
-  Int.wrap(bytes.load_le64(value_at))
+  (Int.wrap(bytes.load_le64(value_at)), bytes.load_le32(owner_at))
 }
 
 // Returns the key's cell.
 pub fn LongKeys.add(edit self, key: [u8], hash: Hash, value: Int, owner: Number) -> Number {
   require key.size > max_short_size
+  claim result == (old self).count(shelf_of(key.size))
+  claim @is_edit_of(old self, Place { key_size: key.size, cell: result }, 1)
+  claim @at(shelf_of(key.size), result).holds(key, hash, value, owner)
 
   shelf_number = shelf_for(key.size)
   for number in @shelves.size..=shelf_number { @shelves.push(Shelf.new(number)) }
   edit shelf = @shelves[shelf_number]
   cell = shelf.cell_count
   shelf.push_blank()
-  edit bytes = shelf.cell(cell, key.size)
+  proof a_key_fits_its_cell(key.size)
+  shelf.fill(cell, key, hash, value, owner)
+  cell
+}
+
+inline fn Shelf.fill(edit self, cell: Number, key: [u8], hash: Hash, value: Int, owner: Number) {
+  proved require header_size + key.size <= @cell_size
+  claim @differs_only_at(old self, cell) and @cell_count == old @cell_count
+  claim cell_in(@bytes_of(cell)).holds(key, hash, value, owner)
+
+  proof cells_are_apart(self, cell)
+  edit bytes = @cell(cell, key.size)
   bytes.store_le64(value_at, u64.wrap(value))
   bytes.store_le32(hash_at, hash)
   bytes.store_le32(owner_at, owner)
   bytes[size_at] = u8.wrap(key.size)
   bytes[header_size..].copy_from(key)
-  cell
 }
 
 inline fn Shelf.push_blank(edit self) {
+  claim @cell_size == old @cell_size and @cell_count == old @cell_count + 1
+  claim every cell: Number { @bytes_of(cell) == (old self).bytes_of(cell) }
+
   number = Int(@cell_count) >> @page_bits
   if number == @pages.size {
     // The first page starts with one cell, so that a small map stays small.
@@ -143,16 +214,34 @@ inline fn Shelf.push_blank(edit self) {
 
 // Removes a key, and moves the last one on its shelf into its cell.
 pub inline fn LongKeys.swap_remove(edit self, place: Place) -> Moved? {
+  spec shelf = shelf_of(place.key_size)
+
+  claim @is_edit_of(old self, place, -1)
+  claim reports_move(result, place.cell, @count(shelf), @at_place(place))
+  claim if result is some(moved) { @at_place(place) == (old self).at(shelf, moved.from) }
+
   @shelves[shelf_for(place.key_size)].swap_remove(place.cell)
 }
 
 inline fn Shelf.swap_remove(edit self, cell: Number) -> Moved? {
   require cell < @cell_count
+  claim @differs_only_at(old self, cell) and @cell_count == old @cell_count - 1
+  claim reports_move(result, cell, @cell_count, cell_in(@bytes_of(cell)))
+  claim if result is some(found) { @bytes_of(cell) == (old self).bytes_of(found.from) }
 
   last = @cell_count - 1
-  header = @cell(last)
+  header = @read_cell(last)
   moved = Moved { hash: header.load_le32(hash_at), owner: header.load_le32(owner_at), from: last }
+  @copy_cell(last, cell)
+  @pop()
+  if cell < last { moved } else { none }
+}
 
+inline fn Shelf.copy_cell(edit self, last: Number, cell: Number) {
+  claim @differs_only_at(old self, cell) and @cell_count == old @cell_count
+  claim @bytes_of(cell) == (old self).bytes_of(last)
+
+  proof cells_are_apart(self, cell)
   page = Int(cell) >> @page_bits
   start = @start_of(cell)
   last_page = Int(last) >> @page_bits
@@ -165,13 +254,17 @@ inline fn Shelf.swap_remove(edit self, cell: Number) -> Moved? {
       to[start..start + size].copy_from(from[last_start..last_start + size])
     })
   }
+}
 
-  @pages[last_page].truncate(last_start)
+inline fn Shelf.pop(edit self) {
+  claim @cell_count == old @cell_count - 1 and @differs_only_at(old self, @cell_count)
+
+  last = @cell_count - 1
+  proof cells_are_apart(self, last)
+  @pages[Int(last) >> @page_bits].truncate(@start_of(last))
   @cell_count = last
 
   // An empty page stays until the one before it is half empty, as in a Paged.
   cells_per_page = 1 << @page_bits
   @pages.truncate((Int(last) + (cells_per_page >> 1) + cells_per_page - 1) >> @page_bits)
-
-  if cell < last { moved } else { none }
 }
