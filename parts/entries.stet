@@ -154,8 +154,6 @@ pub inline fn Entries.set_value(edit self, key_size: Size, position: Position, v
     :cell(cell) => @long_keys.set_value(Place { key_size, cell }, value)
   }
 
-  prove every other in 0..@size() { other == own or @entry(other) == (old self).entry(other) }
-  prove @is_stored(own)
   prove @is_valid_but(-1)
 }
 
@@ -313,12 +311,10 @@ inline fn Entries.fill_gap(edit self, number: Number, hasher: Hasher) -> Move? {
 
   @list.swap_remove(number)
   @items = proof_only(@items.with_item_at(number, item)[..last])
-  prove number == last or @is_stored(number)
   prove every other in 0..@size() {
     other == number or ((old self).is_stored(other) and @is_stored(other))
   }
 
-  prove @is_valid_but(-1)
   moved
 }
 
@@ -336,6 +332,5 @@ inline fn Entries.hash_of(self, number: Number, hasher: Hasher) -> Hash {
 
   var buffer = [u8(0); max_four_block_size]
   size = @prefixes.join(entry.bytes, edit buffer)
-  prove buffer[..size] == @items[number].key
   hasher.hash(buffer[..size])
 }

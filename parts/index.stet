@@ -84,7 +84,6 @@ pub inline fn Index.glance(self, hash: Hash) -> Probe? {
     every position: Position { not @has(hash, position) }
   }
 
-  proof a_hash_has_one_array(self, hash)
   @array_for(hash).glance(hash, @is_resizing())
 }
 

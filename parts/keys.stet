@@ -65,7 +65,7 @@ pub inline fn ShortKey.new(key: [u8]) -> ShortKey {
 }
 
 pub inline fn ShortKey.store(self, edit bytes: ShortBytes) {
-  claim has_short_key(bytes, @key) by { cases @last_at }
+  claim has_short_key(bytes, @key)
 
   bytes.store_le64(0, @first)
   bytes.store_le64(@last_at >> 1, @middle)
@@ -80,14 +80,6 @@ pub inline fn ShortKey.is_stored_in(self, bytes: ShortBytes) -> Bool {
   first_change = @first ^ bytes.load_le64(0)
   middle_change = @middle ^ bytes.load_le64(@last_at >> 1)
   last_change = @last ^ bytes.load_le64(@last_at)
-  proof no_bit_differs(
-    @first,
-    bytes.load_le64(0),
-    @middle,
-    bytes.load_le64(@last_at >> 1),
-    @last,
-    bytes.load_le64(@last_at),
-  )
   (first_change | middle_change | last_change) == 0
 }
 
@@ -112,11 +104,6 @@ pub inline fn are_long_keys_equal(a: [u8], b: [u8]) -> Bool {
     (front_change | back_change) == 0
   })
 
-  prove (same == 0xffff)
-    == (is_same_block(a, b, 0)
-      and is_same_block(a, b, second)
-      and is_same_block(a, b, third)
-      and is_same_block(a, b, last))
   same == 0xffff
 }
 
@@ -131,8 +118,6 @@ proof fn a_word_compares_its_bytes(word: u64, key: [u8], bytes: ShortBytes, star
   require 0 <= start <= max_short_size - 8, is_word_of(word, key, start)
   claim (word == bytes.load_le64(start))
     == every at in start..start + 8 { bytes[at] == (key.get(at) else 0) }
-
-  loaded_word_has_bytes(bytes, start)
 }
 
 proof fn three_words_cover_a_key(short: ShortKey, bytes: ShortBytes) {
@@ -141,11 +126,5 @@ proof fn three_words_cover_a_key(short: ShortKey, bytes: ShortBytes) {
       and short.middle == bytes.load_le64(short.last_at >> 1)
       and short.last == bytes.load_le64(short.last_at))
 
-  a_word_compares_its_bytes(short.first, short.key, bytes, 0)
   a_word_compares_its_bytes(short.middle, short.key, bytes, short.last_at >> 1)
-  a_word_compares_its_bytes(short.last, short.key, bytes, short.last_at)
-}
-
-proof fn no_bit_differs(a: u64, b: u64, c: u64, d: u64, e: u64, f: u64) {
-  claim (((a ^ b) | (c ^ d) | (e ^ f)) == 0) == (a == b and c == d and e == f)
 }

@@ -90,7 +90,6 @@ inline fn LongKeys.cell(self, place: Place) -> [u8] {
   claim @shelves.get(shelf_of(place.key_size)) is some(shelf)
     and result.is_prefix_of(shelf.bytes_of(place.cell))
 
-  proof a_key_fits_its_cell(place.key_size)
   @shelves[shelf_for(place.key_size)].read_cell(place.cell, place.key_size)
 }
 
@@ -260,7 +259,6 @@ inline fn Shelf.pop(edit self) {
   claim @cell_count == old @cell_count - 1 and @differs_only_at(old self, @cell_count)
 
   last = @cell_count - 1
-  proof cells_are_apart(self, last)
   @pages[Int(last) >> @page_bits].truncate(@start_of(last))
   @cell_count = last
 

@@ -77,7 +77,6 @@ pub inline fn Prefixes.is_split_of(self, split: SplitBytes, key: [u8]) -> Bool {
     ((suffix[at] ^ split[at]) | (suffix[last + at] ^ split[last + at])) == 0
   })
 
-  prove (same == 0xffff) == (is_same_block(suffix, split, 0) and is_same_block(suffix, split, last))
   same == 0xffff and @list[number_in(split)].begins(key)
 }
 

@@ -134,7 +134,6 @@ pub inline fn Slots.glance(self, hash: Hash, may_have_moved: Bool) -> Probe? {
     return if group.is_full() { none } else { Probe { at, lane: 0, position: none } }
   }
 
-  proof lowest_bit_is_cleared(lanes)
   lane = lanes.trailing_zeros()
   Probe { at, lane, position: group.positions[lane] }
 }
@@ -159,7 +158,6 @@ pub inline fn Slots.find(
   var at = @home(hash)
   proof search_starts_at_home(self, at, hash)
   loop {
-    invariant @belongs_at(at, hash)
     invariant every other: Position {
       if @has(hash, other) { @has_from(at, hash, other) or not is_wanted(other) }
     }
@@ -169,7 +167,6 @@ pub inline fn Slots.find(
     group = @get_group(at) else break
     var lanes = group.matches(hash)
     while lanes != 0 {
-      invariant lanes < 256
       invariant every other in 0..group_size {
         if has_bit32(lanes, other) {
           group.hashes[other] == hash
@@ -178,7 +175,6 @@ pub inline fn Slots.find(
         }
       }
 
-      proof lowest_bit_is_cleared(lanes)
       lane = lanes.trailing_zeros()
       position = group.positions[lane]
       if is_wanted(position) { return Probe { at, lane, position } }
@@ -253,7 +249,6 @@ inline fn Slots.append(edit self, added: Group) {
   }
 
   proof the_empty_group_is_empty()
-  proof floors_rise(self, @groups.size)
   @add_group(added)
 }
 
@@ -265,9 +260,7 @@ pub inline fn Slots.remove(edit self, probe: Probe, edit work: Int) {
     @copies(slot) == (old self).copies(slot) - Int(slot == (old self).slot_at(probe))
   }
 
-  prove @is_placed(probe.at + 1) by { floors_rise(self, probe.at + 1) }
   was_full = @group_at(probe.at).is_full()
-  prove @is_placed(probe.at)
   @remove_slot(probe.at, probe.lane)
   work += group_size
   if was_full { work += (@close_gap(probe.at) - probe.at) * group_size }
@@ -282,9 +275,6 @@ simd fn Slots.close_gap(edit self, start: Size) -> Size {
 
   var at = start + 1
   loop {
-    invariant @has_gap_before(at) and @has_shape_of(old self)
-    invariant every other: Slot { @copies(other) == (old self).copies(other) }
-
     smallest = @get_group(at)?.smallest_hash() else 0
     proof hash_is_in_its_home(smallest, @shift)
     if smallest == 0 or @home(smallest) >= at { return at }
@@ -326,7 +316,6 @@ pub inline fn Slots.repoint(edit self, hash: Hash, from: Position, to: Position,
 
   probe = @find(hash, edit work, position => position == from)
   if probe.position is none { panic("a key has no slot") }
-  proof lanes_are_in_bounds(@group(probe.at))
   @set_slot(probe.at, probe.lane, Slot { hash, position: to })
 }
 
@@ -366,7 +355,6 @@ inline fn Slots.copy_front(self, end: Size, edit target: Slots, edit work: Int) 
 
   var at = @front, reached = 0
   while at < end {
-    invariant @front <= at <= end and target.has_taken(old target, self, @front, at)
     invariant reached == 0 or (reached > 0 and target.group(reached).used() > 0)
 
     proof taken_slots_come_first(self, at, old target, target)
@@ -384,9 +372,6 @@ inline fn Slots.drop_front(edit self, end: Size) {
   @groups.free_passed(@front, end)
   @front = end
   prove @is_rest_of(old self)
-  prove every slot: Slot { @copies(slot) == (old self).copies_from(end, slot) } by {
-    the_rest_keeps_its_copies(self, old self, end, slot)
-  }
 }
 
 // Splits a group into two new ones of `target`, or joins two into one, if no key has overflowed
@@ -397,8 +382,6 @@ inline fn Slots.move_whole(self, at: Size, end: Size, edit target: Slots, edit w
 
   lowest = at << @shift
   if at >= home_count(@bits) or lowest != target.groups.size << target.shift { return 0 }
-  prove lowest == start_of(at, @shift) == start_of(target.groups.size, target.shift)
-  proof homes_line_up(at, @shift, target.groups.size, target.shift)
   proof homes_line_up(target.groups.size, target.shift, at, @shift)
   proof floors_rise(self, at)
   proof copies_start_with_a_group(self, at)
@@ -414,7 +397,6 @@ inline fn Slots.move_whole(self, at: Size, end: Size, edit target: Slots, edit w
   }
 
   if target.shift != @shift + 1 or at + 1 == end { return 0 }
-  proof floors_rise(self, at + 1)
   proof copies_start_with_a_group(self, at + 1)
   next = @group_at(at + 1)
   if group.count() + next.count() > group_size { return 0 }
@@ -447,7 +429,6 @@ simd fn Slots.move_each(
   var reached = earliest
   for lane in 0..group.count() {
     invariant target.is_in_order() and target.has_grown_from(old target)
-    invariant reached == 0 or target.group(reached).used() > 0
     invariant every other: Slot {
       target.copies(other) == (old target).copies(other) + group.copies_before(lane, other)
     }
@@ -480,11 +461,9 @@ inline fn Slots.cut_after(self, count: Size, edit work: Int) -> (Size, Int) {
   claim result.0 >= @front and result.1 == @floor(result.0) and @can_be_cut_at(result.0)
   claim result.0 < home_count(@bits) or result.0 == @groups.size
 
-  prove start_of(home_count(@bits), @shift) == 1 << 32 by { cases @bits }
+  prove start_of(home_count(@bits), @shift) == 1 << 32
   var end = @front + count
   while end < home_count(@bits) {
-    invariant end > @front
-
     prove end << @shift == start_of(end, @shift)
     proof floors_rise(self, end - 1)
     last = @group_at(end - 1)

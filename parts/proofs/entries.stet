@@ -149,18 +149,8 @@ proof fn a_position_has_one_key(entries: Entries, position: Position, key: [u8])
   }
 
   prove entries.is_valid_but(-1)
-  if number < entries.items.size {
-    prove entries.is_stored(number)
-    a_split_has_one_key(
-      entries.prefixes,
-      entries.entry(number).bytes,
-      key,
-      entries.items[number].key,
-    )
-  }
 
   if position.location() is :cell(cell) and cell < entries.long_keys.count(shelf_of(key.size)) {
-    prove entries.is_owned(shelf_of(key.size), cell, -1)
     rest = entries.long_keys.at(shelf_of(key.size), cell).rest
     if has_key(rest, key) { a_cell_has_one_key(rest, key, entries.items[number].key) }
   }

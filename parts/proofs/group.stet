@@ -123,9 +123,7 @@ spec fn lists_lanes(list: [u8; group_size], lanes: u8) -> Bool {
     and every at in 1..group_size { list[at - 1] <= list[at] }
 }
 
-proof fn each_lane_is_listed_once(lanes: u8) {
-  claim lists_lanes(lane_lists[lanes], lanes) by { cases lanes }
-}
+proof fn each_lane_is_listed_once(lanes: u8) { claim lists_lanes(lane_lists[lanes], lanes) }
 
 proof fn taking_keeps_copies(
   group: Group,
@@ -152,8 +150,6 @@ pub proof fn first_lanes_add_up(group: Group) {
   claim every slot: Slot { group.copies_before(0, slot) == 0 }
   claim every slot: Slot {
     group.copies_before(group.used(), slot) == group.copies(slot)
-  } by {
-    cases group.used()
   }
 }
 
@@ -162,8 +158,6 @@ pub proof fn one_more_lane(group: Group, lane: Lane) {
   claim every slot: Slot {
     group.copies_before(lane + 1, slot)
       == group.copies_before(lane, slot) + Int(slot == group.slot(lane))
-  } by {
-    cases lane
   }
 }
 

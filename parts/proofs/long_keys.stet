@@ -46,14 +46,8 @@ spec fn Shelf.is_apart(self, cell: Number, other: Number) -> Bool {
     }
 }
 
-proof fn two_cells_are_apart(shelf: Shelf, cell: Number, other: Number) {
-  claim other == cell or shelf.is_apart(cell, other) by { cases shelf.page_bits }
-}
-
 proof fn cells_are_apart(shelf: Shelf, cell: Number) {
-  claim every other: Number { other == cell or shelf.is_apart(cell, other) } by {
-    two_cells_are_apart(shelf, cell, other)
-  }
+  claim every other: Number { other == cell or shelf.is_apart(cell, other) }
 }
 
 spec fn Shelf.differs_only_at(self, before: Shelf, cell: Number) -> Bool {
@@ -72,9 +66,7 @@ pub spec fn shelf_of(key_size: Int) -> Int {
 
 proof fn a_key_fits_its_cell(key_size: LongSize) {
   claim shelf_of(key_size) == shelf_for(key_size)
-  claim header_size + key_size <= exact_cell_size(shelf_for(key_size)) by {
-    cases (header_size + key_size - 1).bit_width()
-  }
+  claim header_size + key_size <= exact_cell_size(shelf_for(key_size))
 }
 
 spec fn exact_cell_size(shelf: Int) -> Int {
@@ -87,10 +79,6 @@ pub proof fn a_cell_has_one_key(rest: [u8], key: [u8], other: [u8]) {
   require max_short_size < key.size <= 1 << 56, max_short_size < other.size <= 1 << 56
   require has_key(rest, key), has_key(rest, other), shelf_of(key.size) == shelf_of(other.size)
   claim if key.size < 256 or key.size == other.size { key == other }
-
-  prove key.size >= 256 or key.size == other.size by {
-    cases (header_size + other.size - 1).bit_width()
-  }
 }
 
 pub spec fn LongKeys.count(self, shelf: Int) -> Int {

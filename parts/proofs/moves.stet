@@ -56,7 +56,6 @@ pub proof fn a_move_can_go_on(source: Slots, target: Slots, boundary: Int) {
   claim source.is_moving_to(target)
 
   first = source.group(source.front)
-  copies_start_with_a_group(source, source.front)
   low_is_a_hash(first, min(boundary, 1 << 32))
 }
 
@@ -64,8 +63,6 @@ proof fn copies_start_with_a_group(slots: Slots, at: Int) {
   claim every slot: Slot {
     slots.copies_from(at, slot) == slots.group(at).copies(slot) + slots.copies_from(at + 1, slot)
   }
-
-  the_empty_group_is_empty()
 }
 
 // A home of the smaller array has the hashes of two homes of the larger.
@@ -85,8 +82,6 @@ proof fn passed_slots_are_no_higher(slots: Slots, at: Int, slot: Slot) {
 
   if at > slots.front {
     floors_rise(slots, at - 1)
-    copies_start_with_a_group(slots, at - 1)
-    copies_are_in_lanes(slots.group(at - 1), slot)
     passed_slots_are_no_higher(slots, at - 1, slot)
   }
 }
@@ -106,7 +101,6 @@ proof fn the_cut_is_clean(source: Slots, end: Int, before: Slots, target: Slots)
     if source.floor(end) < 1 << 32 {
       passed_slots_are_no_higher(source, end - 1, slot)
       copies_start_with_a_group(source, end - 1)
-      copies_are_in_lanes(source.group(end - 1), slot)
     }
   }
 }
@@ -118,8 +112,6 @@ proof fn a_group_is_below(slots: Slots, at: Int, limit: Int) {
   first = slots.group(at).slot(0)
   prove slots.group(at).used() == 0 or slots.group(at).has_at(0, first)
   copies_are_in_lanes(slots.group(at), first)
-  copies_start_with_a_group(slots, at)
-  passed_slots_are_no_higher(slots, at, first)
 }
 
 // If a smaller hash has reached the group `earliest`, then this one needn't start before it.
@@ -127,9 +119,6 @@ proof fn a_run_can_be_skipped(slots: Slots, start: Int, earliest: Int, hash: u32
   require slots.is_in_order(), slots.front == 0, start == max(Int(hash) >> slots.shift, earliest)
   require earliest == 0 or (earliest > 0 and slots.group(earliest).low() <= hash)
   claim slots.belongs_at(start, hash)
-
-  hash_is_in_its_home(hash, slots.shift)
-  prove earliest == 0 or slots.is_placed(earliest)
 }
 
 // Whether it has the same groups from its own front on, counting those past the end as empty.
@@ -146,7 +135,6 @@ proof fn the_rest_keeps_its_copies(after: Slots, before: Slots, at: Int, slot: S
   decreases after.groups.size - at
   claim after.copies_from(at, slot) == before.copies_from(at, slot)
 
-  the_empty_group_is_empty()
   if at < after.groups.size { the_rest_keeps_its_copies(after, before, at + 1, slot) }
 }
 
@@ -156,6 +144,4 @@ proof fn empty_groups_change_nothing(after: Slots, before: Slots) {
   claim every slot: Slot { after.copies(slot) == before.copies(slot) } by {
     the_rest_keeps_its_copies(after, before, after.front, slot)
   }
-
-  prove start_of(0, after.shift) == 0
 }

@@ -110,7 +110,6 @@ proof fn copies_follow_a_group(after: Slots, before: Slots, at: Int, from: Int, 
   claim after.copies_from(from, slot) - before.copies_from(from, slot)
     == if at < from { 0 } else { after.group(at).copies(slot) - before.group(at).copies(slot) }
 
-  the_empty_group_is_empty()
   if from < after.groups.size { copies_follow_a_group(after, before, at, from + 1, slot) }
 }
 
@@ -135,9 +134,6 @@ proof fn floors_rise(slots: Slots, at: Int) {
   claim slots.group(at).high() < start_of(at + 1, slots.shift)
   claim slots.group(at).used() == group_size
     or slots.floor(at + 1) == min(start_of(at + 1, slots.shift), 1 << 32)
-
-  prove start_of(0, slots.shift) == 0
-  prove slots.is_placed(at) and slots.is_placed(at + 1)
 }
 
 proof fn nothing_is_below_the_floor(slots: Slots, at: Int, slot: Slot) {
@@ -145,11 +141,7 @@ proof fn nothing_is_below_the_floor(slots: Slots, at: Int, slot: Slot) {
   decreases slots.groups.size - at
   claim if slot.hash < slots.floor(at) { slots.copies_from(at, slot) == 0 }
 
-  if at < slots.groups.size {
-    floors_rise(slots, at)
-    copies_are_in_lanes(slots.group(at), slot)
-    nothing_is_below_the_floor(slots, at + 1, slot)
-  }
+  if at < slots.groups.size { nothing_is_below_the_floor(slots, at + 1, slot) }
 }
 
 proof fn nothing_is_before_its_home(slots: Slots, at: Int, slot: Slot) {
@@ -158,11 +150,7 @@ proof fn nothing_is_before_its_home(slots: Slots, at: Int, slot: Slot) {
   decreases at
   claim slots.copies(slot) == slots.copies_from(at, slot)
 
-  if at > slots.front {
-    floors_rise(slots, at - 1)
-    copies_are_in_lanes(slots.group(at - 1), slot)
-    nothing_is_before_its_home(slots, at - 1, slot)
-  }
+  if at > slots.front { nothing_is_before_its_home(slots, at - 1, slot) }
 }
 
 // Whether this slot is in the group `at` or a later one.
@@ -181,7 +169,6 @@ proof fn search_starts_at_home(slots: Slots, at: Int, hash: u32) {
     slots.has(hash, position) == slots.has_from(at, hash, position)
   }
 
-  hash_is_in_its_home(hash, slots.shift)
   prove every position: Position {
     slots.has(hash, position) == slots.has_from(at, hash, position)
   } by {
@@ -201,18 +188,7 @@ spec fn Slots.is_not_skipped(self, at: Int, hash: u32, position: Position) -> Bo
 proof fn search_skips_nothing(slots: Slots, at: Int, hash: u32) {
   require slots.is_in_order(), slots.belongs_at(at, hash)
   claim every position: Position { slots.is_not_skipped(at, hash, position) } by {
-    floors_rise(slots, at)
-    copies_are_in_lanes(slots.group(at), Slot { hash, position })
     nothing_is_below_the_floor(slots, at + 1, Slot { hash, position })
-  }
-}
-
-proof fn lowest_bit_is_cleared(lanes: u32) {
-  require 0 < lanes < 256
-  claim lanes.trailing_zeros() < group_size and has_bit32(lanes, lanes.trailing_zeros())
-  claim every lane in 0..group_size {
-    has_bit32(lanes & (lanes - 1), lane)
-      == (has_bit32(lanes, lane) and lane != lanes.trailing_zeros())
   }
 }
 
