@@ -262,6 +262,11 @@ pub fn GradualMap.scan<E>(
 
   bookmark.remaining = start
   while bookmark.remaining > end {
+    // Each entry that the bookmark has passed has been visited.
+    invariant every number in bookmark.remaining..start {
+      hand_over(@entries.items[number].key) returned _
+    }
+
     decreases bookmark.remaining
 
     @entries.visit(bookmark.remaining - 1, visit)
@@ -283,6 +288,7 @@ inline fn GradualMap.find(self, key: [u8], edit work: Int) -> Found {
   }
 
   (found, search_work) = @search(key)
+  proof a_search_finds_the_value(self, key, found)
   work += search_work
   found
 }

@@ -275,6 +275,9 @@ simd fn Slots.close_gap(edit self, start: Size) -> Size {
 
   var at = start + 1
   loop {
+    // The gap moves along the run, and all the rest stays in order.
+    invariant @has_gap_before(at) and @has_shape_of(old self)
+
     smallest = @get_group(at)?.smallest_hash() else 0
     proof hash_is_in_its_home(smallest, @shift)
     if smallest == 0 or @home(smallest) >= at { return at }

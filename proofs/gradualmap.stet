@@ -36,6 +36,14 @@ proof fn a_search_finds_the_value(map: GradualMap, key: [u8], found: Found) {
   claim found.value == map.value_of(key)
 
   positions_lead_back(map.entries)
+
+  // A key that has an entry has a slot too, so the search must have tried its position.
+  if find_key(map.entries.items, key) is some(number) {
+    slot = map.entries.items[number].slot
+    prove copies_in(map.entries.items, slot) > 0 and map.index.copies(slot) > 0
+    prove map.index.has(found.hash, slot.position)
+      and map.entries.value_at(slot.position, key) is not none
+  }
 }
 
 // The last key takes the place of the one that's gone, and no other moves.
