@@ -179,6 +179,16 @@ test "most_work counts a call's own slots and its share of a resize, and never f
   expect map.most_work == most
 }
 
+test "a removal's work includes the slot of the key that fills its gap" {
+  size = each(1, 40, 70)
+  var map = GradualMap.new()
+  for n in 0..2 { map.put(n.zero_pad(size), n) }
+
+  // Each key's slot is searched for, and then changed.
+  map.remove(0.zero_pad(size))
+  expect map.most_work == 2 * (8 + 8)
+}
+
 // Returns how many groups were made, changed or given up.
 fn groups_changed(before: Index, after: Index) -> Size {
   (was, now) = (snapshot_of(before), snapshot_of(after))
