@@ -195,26 +195,47 @@ fn groups_changed(before: Index, after: Index) -> Size {
   was.count((name, group) => now.get(name) != group) + now.count((name, _) => not was.has(name))
 }
 
-// Makes a call, and checks what it reports against what the arrays show that it must have done.
-fn check_work(edit map: GradualMap, key: Str, call: fn(edit GradualMap) fails Full) {
+// Returns how many groups a call has to read to find a key, or to see that it's absent.
+fn groups_to_find(map: GradualMap, key: Str) -> Size {
+  groups_searched(map.index, map.hasher.hash(key), map.peek(key) is not none)
+}
+
+// The last key fills a removed one's gap. Returns how many groups it then takes to find its slot.
+fn groups_to_fill_gap(map: GradualMap, gone: Str) -> Size {
+  var arrays = copy map.index, work = 0, groups = 0
+  found = map.find(gone, edit work)
+  arrays.remove(found.hash, found.probe, edit work)
+  map.entries.visit(map.size() - 1, (last, _) => {
+    if last != gone.bytes {
+      groups = groups_searched(arrays, map.hasher.hash(last), true)
+    }
+  })
+
+  groups
+}
+
+// Makes a call that has to take `reads` steps, and checks that it reports those and each group that
+// it changed.
+fn check_work(edit map: GradualMap, reads: Int, call: fn(edit GradualMap) fails Full) {
   before = copy map
   map.most_work = group_size
   call(edit map)
 
-  var groups = groups_searched(before.index, map.hasher.hash(key), before.peek(key) is not none)
-  groups += groups_changed(before.index, map.index)
-  if map.size() < before.size() and not before.is_resizing() and not map.is_resizing() {
-    // The last entry filled the gap. The search for its slot ended at a group that changed.
-    before.entries.visit(map.size(), (moved, _) => {
-      if moved != key.bytes {
-        groups += groups_searched(map.index, map.hasher.hash(moved), true) - 1
-      }
-    })
-  }
-
-  expect map.most_work >= groups * group_size
+  expect map.most_work >= reads + groups_changed(before.index, map.index) * group_size
   map.most_work = max(map.most_work, before.most_work)
   expect map.most_work >= longest_search(map.index) * group_size
+}
+
+data Busy {}
+
+fn check_get_and_scan(edit map: GradualMap, key: Str, scan_fails: Bool) {
+  check_work(edit map, groups_to_find(map, key) * group_size, (edit it) => { _ = it.get(key) })
+  check_work(edit map, map.size(), (edit it) => {
+    var bookmark = it.start_scan()
+    it.scan(edit bookmark, it.size(), (_, _) => {
+      if scan_fails { fail Busy {} }
+    }) catch _ {}
+  })
 }
 
 // A search only goes on from a full group, so the longest is for the largest hash of one.
@@ -231,19 +252,22 @@ type Crowding = Int where 0 <= it <= 5
 test "most_work covers every group that a call touched, or that a peek could" (
   seed: u64,
   crowding: Crowding,
+  has_cells: Bool,
+  scan_fails: Bool,
 ) {
   var map = GradualMap.new(seed)
   keys = List
-    .filled_by(80 << crowding, n => "{n}")
+    .filled_by(80 << crowding, n => n.zero_pad(if has_cells { 70 } else { 1 }))
     .filter(key => map.hasher.hash(key) <= u32.max_value() >> crowding)
   for key in keys {
-    check_work(edit map, key, (edit it) => { _ = it.get(key) })
-    check_work(edit map, key, (edit it) => { it.put(key, 0) })
+    check_get_and_scan(edit map, key, scan_fails)
+    check_work(edit map, groups_to_find(map, key) * group_size, (edit it) => { it.put(key, 0) })
   }
 
   for key in keys {
-    check_work(edit map, key, (edit it) => { _ = it.get(key) })
-    check_work(edit map, key, (edit it) => { it.remove(key) })
+    check_get_and_scan(edit map, key, scan_fails)
+    groups = groups_to_find(map, key) + groups_to_fill_gap(map, key)
+    check_work(edit map, groups * group_size, (edit it) => { it.remove(key) })
   }
 }
 
