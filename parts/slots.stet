@@ -320,6 +320,7 @@ pub inline fn Slots.repoint(edit self, hash: Hash, from: Position, to: Position,
   probe = @find(hash, edit work, position => position == from)
   if probe.position is none { panic("a key has no slot") }
   @set_slot(probe.at, probe.lane, Slot { hash, position: to })
+  work += group_size
 }
 
 // Returns how many homes `move_front` has yet to pass.
