@@ -250,6 +250,10 @@ pub fn GradualMap.scan<E>(
 
   // A scan ends, however many keys are added between its installments.
   claim if succeeds { bookmark.remaining <= max(old bookmark.remaining - limit, 0) }
+  claim if succeeds and limit >= old bookmark.remaining { bookmark.is_done() }
+
+  // A failure doesn't set a scan back, or end it.
+  claim bookmark.remaining <= old bookmark.remaining and (succeeds or not bookmark.is_done())
 
   // It passes no more entries than it's asked to, so it doesn't end early.
   claim bookmark.remaining >= min(old bookmark.remaining, @size()) - limit
