@@ -167,6 +167,7 @@ pub simd fn GradualMap.put(edit self, key: [u8], value: Int) -> ignorable Int? f
     result == (old self).value_of(key) and @value_of(key) == value
   }
 
+  claim if succeeds { @size() == (old self).size() + Int(result is none) }
   claim every other: List<u8> {
     other == key or @value_of(other) == (old self).value_of(other)
   }
@@ -188,6 +189,7 @@ pub simd fn GradualMap.put(edit self, key: [u8], value: Int) -> ignorable Int? f
 // Removes a key, and returns the value that it had.
 pub simd fn GradualMap.remove(edit self, key: [u8]) -> ignorable Int? {
   claim result == (old self).value_of(key) and @value_of(key) is none
+  claim @size() == (old self).size() - Int(result is not none)
   claim every other: List<u8> {
     other == key or @value_of(other) == (old self).value_of(other)
   }
