@@ -58,6 +58,10 @@ pub type GradualMap {
         < if (old self).is_resizing() { (old self).calls_left() } else { @size() / 8 }
     }
   }
+  claim every pub method {
+    // However large the map is, a call sets out to move at most 64 slots of the old array.
+    if (old self).is_on_schedule() { @index.pace() * group_size <= 64 }
+  }
 
 // A key's one current value.
 pub spec fn GradualMap.value_of(self, key: [u8]) -> Int? {

@@ -40,6 +40,7 @@ fn wanted_bits(bits: Bits, size: Size) -> Bits {
 fn pace_for(group_count: Size, size: Size) -> Size {
   claim result >= 1 and group_count <= result * max(size / 8, 1)
   claim calls_to_pass(group_count, result) <= max(size / 8, 1)
+  claim if group_count <= 8 * max(size / 8, 1) { result <= 8 }
 
   max(group_count.ceil_div(max(size / 8, 1)), 1)
 }
@@ -218,14 +219,14 @@ proof fn a_hash_has_one_array(index: Index, hash: u32) {
 
 // Whether the old array will be empty before the new one is full, even if every call adds a key.
 pub spec fn Index.is_on_schedule(self) -> Bool {
-  if not @is_quiet_when_safe() { return false }
+  if not (@is_quiet_when_safe() and @is_unhurried(@size)) { return false }
   resize = @resize else return @size < @capacity() or @size == @capacity() == max_size
   resize.pace >= 1 and 0 < resize.source.remaining() <= @groups_passed_in_time(resize.pace)
 }
 
 // Whether one `advance` will put the index on schedule.
 pub spec fn Index.is_at_most_a_call_behind(self) -> Bool {
-  if not @is_quiet_when_safe() { return false }
+  if not (@is_quiet_when_safe() and @is_unhurried(@size + 1)) { return false }
   resize = @resize else return @size <= @capacity()
   resize.pace >= 1
     and @size < @capacity()
@@ -235,6 +236,18 @@ pub spec fn Index.is_at_most_a_call_behind(self) -> Bool {
 // Whether `advance` will act in each call of a resize, and when the array fills.
 spec fn Index.is_quiet_when_safe(self) -> Bool {
   @quiet_below == if @resize is none { @capacity() } else { 0 }
+}
+
+// The groups of the old array that each call sets out to move.
+pub spec fn Index.pace(self) -> Int { @resize?.pace else 0 }
+
+// Whether this resize is slow, and a shrink would begin with enough keys to be slow too, even if
+// every call removes one.
+spec fn Index.is_unhurried(self, size: Int) -> Bool {
+  shrinks_at = if @newest.bits == min_bits { -1 } else { @capacity() / 4 }
+  @pace() <= 8
+    and size - @calls_left() > shrinks_at
+    and if @resize is none { @quiet_above == shrinks_at } else { @calls_left() > 0 }
 }
 
 // How far a resize will get, at the least, while the new array has room for another key.
