@@ -2,7 +2,8 @@
 
 ## Open questions
 - **May a scan return a key twice?** The spec only says that it misses none. We allow a repeat, but
-  only if a key that the scan hadn't reached yet was removed between two installments.
+  only if a key that the scan hadn't passed yet was removed between two installments. That includes
+  a key that the closure failed at. Passing such a key would avoid the repeat, but never retry it.
 - **What is "work"?** The spec gives no unit. We count the array slots that a call reads or writes,
   in whole groups of eight, and the entries that it hands to a scan. A group counts once for each
   search or change that touches it. A key's length doesn't

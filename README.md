@@ -34,7 +34,7 @@ fn main() {
 | `most_work` | The most steps that one call has taken. A step is an array slot read or written, or a key scanned. Slots are read eight at a time, so it starts at 8. |
 | `size()`, `capacity()`, `is_resizing()` | The number of keys, the number that fill the newest array, and whether there's an old one. |
 
-A scan visits every key that's in the map from its start to its finish, with the value that it has when it's visited. A key that's added or removed meanwhile may or may not be visited. **A key can come twice** if you remove one that the scan hasn't reached yet. Removing keys that it has already given you is safe from that.
+A scan visits every key that's in the map from its start to its finish, with the value that it has when it's visited. A key that's added or removed meanwhile may or may not be visited. **A key can come twice** if you remove one that the scan hasn't passed yet, which includes one that `visit` has just failed at. Removing keys whose visits succeeded is safe from that.
 
 If strangers choose your keys, pass a random seed. Keys that are made to collide slow the calls down, though the answers stay right. The hash isn't cryptographic, so a seed makes that harder and not impossible.
 

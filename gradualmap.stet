@@ -228,7 +228,7 @@ pub fn Bookmark.is_done(self) -> Bool { @remaining == 0 }
 
 // Starts a scan, which will visit every key that's in the map from now until the bookmark is done.
 // A key that's added or removed meanwhile may or may not be visited. A key can only come twice if
-// another was removed before the scan had reached it.
+// another was removed before the scan had passed it, which takes a visit that succeeds.
 pub fn GradualMap.start_scan(self) -> Bookmark {
   claim result.remaining == @size()
   claim every key: List<u8> { @is_ahead(key, result) == (@value_of(key) is not none) }

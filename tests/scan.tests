@@ -148,6 +148,19 @@ test "after its closure fails, a scan goes on from the same key" {
   expect seen.sorted() == [0, 1, 2, 3, 4]
 }
 
+test "removing the key that a closure failed at can repeat another key, but loses none" {
+  var map = map_of(5), seen = List<Int>()
+  var bookmark = map.start_scan()
+  expect map.scan(edit bookmark, 5, (_, value) => {
+    if value == 2 { fail Busy {} }
+    seen.push(value)
+  }) fails Busy {}
+
+  map.remove(key_for(2))
+  seen.append(next_values(edit map, edit bookmark, 5))
+  expect seen.sorted() == [0, 1, 3, 4, 4] and bookmark.is_done()
+}
+
 test "a scan moves a resize along, and its keys count as work" {
   var map = map_of(1024)
   var bookmark = map.start_scan()
