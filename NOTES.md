@@ -12,6 +12,9 @@
 - **Should a shrinking map free its memory?** It does. But the allocator returns memory to the system
   in batches, which pauses a call for about 1 ms with ten million keys, and 19 ms with 150 million.
   Only keeping the memory would avoid that.
+- **Should `new` demand a seed?** It defaults to 0, so anyone can make keys that all collide. A resize
+  moves those in one call, which breaks rule 5. A required seed would change callers' code, and a
+  random default would make them grant the package a port.
 
 ## Rules that must always hold
 1. A key has one current value, the one that I put last, whichever array holds it. A key that I
@@ -31,6 +34,8 @@
   only read the map, such as `peek`, don't count.
 - Shared beginnings are kept in the order that they come, and each until its last key goes. Their
   table doesn't shrink, and takes under 400 KB.
+- A map that's been emptied keeps a page of entries (up to 512 KB), and a page of cells (up to
+  256 KB) for each size of cell that it has used.
 - A scan's order is unspecified. A `limit` of 0 visits nothing.
 - A bookmark is only good for the map that it came from. Nothing checks that.
 - A scan whose closure fails counts the whole installment as work, and a `put` that's refused counts

@@ -36,7 +36,7 @@ fn main() {
 
 A scan visits every key that's in the map from its start to its finish, with the value that it has when it's visited. A key that's added or removed meanwhile may or may not be visited. **A key can come twice** if you remove one that the scan hasn't passed yet, which includes one that `visit` has just failed at. Removing keys whose visits succeeded is safe from that.
 
-If strangers choose your keys, pass a random seed. Keys that are made to collide slow the calls down, though the answers stay right. The hash isn't cryptographic, so a seed makes that harder and not impossible.
+If strangers choose your keys, pass a random seed. Anyone can make keys that collide under the default one. The answers stay right, but 40,000 such keys took 7 s to put, and a resize moves them all in one call. The hash isn't cryptographic, so a seed makes that harder and not impossible.
 
 demo/main.stet is a game that sweeps out expired sparks a little in each frame. Run it with `stet build demo/main.stet -o tmp/demo && tmp/demo`.
 
@@ -53,7 +53,7 @@ These are for ten million keys of 15 bytes, on one core of a Xeon server. To rep
 
 bench/game.stet times a game's table of names and paths: one map of two million keys, and two hundred of ten thousand. Its 36 million calls and its scans take about 3 s, the slowest call takes about 0.4 ms, and the program peaks at 105 MB. If no paths begin alike, that's up to 3.6 s, 0.6 ms and 138 MB.
 
-A key of up to 23 bytes takes 48 to 64 bytes in all as the map grows, and up to 96 before it shrinks. So does a key of up to 64 bytes, if it differs from many others of its size only in its last 21, and not in its first 16. The map keeps one copy of up to 4,096 such beginnings. Any other key takes its own size and about 20 bytes more on top of that.
+A key of up to 23 bytes takes 48 to 64 bytes in all as the map grows, and up to 96 before it shrinks. So does a key of up to 64 bytes, if it differs from many others of its size only in its last 21, and not in its first 16. The map keeps one copy of up to 4,096 such beginnings. On top of that, any other key takes its own size plus 17 bytes, rounded up by at most an eighth.
 
 Some pauses remain:
 - The allocator hands freed memory back to the system in batches. While 150 million keys (9 GB) were removed, seven calls took over 1.5 ms, and the slowest took 19 ms.
@@ -64,21 +64,22 @@ The entries are in one list with no gaps, and a scan goes down that list, so a r
 
 ## What's proved, and what's tested
 Proved, for any keys and any order of calls that return:
-- A key has one current value, whichever array holds it and whatever the hashes. `get`, `peek`, `put` and `remove` return the value that was put last, or none if the key was removed or never put. No call changes another key's value.
+- A key has one current value, whichever array holds it and whatever the hashes. `get`, `peek`, `put` and `remove` return the value that was put last, or none if the key was removed or never put. No call changes another key's value. `size()` goes up or down by one as a key comes or goes.
 - A scan misses no key. Every key starts out ahead of the bookmark, and while it stays in the map, it only gets behind it by being visited. None is ahead once the bookmark is done. A scan only visits keys that are in the map, with their current values.
 - A resize always ends before `size()` reaches `capacity()`, and `size()` is never more than `capacity()`. It ends within an eighth as many calls of `put`, `get`, `remove` or `scan` as there were keys when it began.
+- A call sets out to move at most 64 slots of the old array, however large the map is. It goes further to keep equal hashes together, or to finish the array. That it seldom goes far is only tested.
 - The old array holds no key when it's dropped, and there are never three arrays.
-- A scan ends, however many keys are added. It starts with `size()` entries to pass, and each installment that succeeds passes `limit` of them, or all that remain.
+- A scan ends, however many keys are added. It starts with `size()` entries to pass, and each installment that succeeds passes `limit` of them, or all that remain, and then the bookmark is done. One that fails doesn't set the scan back, or end it.
 - `put` only fails when there are 2^31 keys, and then changes nothing. No test gets that far.
 - `most_work` never falls.
 
-The proofs of `scan` cover the closures that this package's own programs pass. They stop at `hand_over`, the one-line function that calls `visit`. Most lemmas are in proofs/ and parts/proofs/.
+The proofs of `scan` cover the closures that this package's own code passes, including one in proved.stet that may fail at any key. They stop at `hand_over`, the one-line function that calls `visit`. Most lemmas are in proofs/ and parts/proofs/.
 
 Only tested:
 - Calls do return, and don't panic or loop forever. The map is compared with the standard Map, on keys of many sizes and shapes, and each part with a plain list, even with hashes that all collide.
 - A scan repeats a key only as described above.
-- `most_work` covers the groups that each call had to search or change, and the longest search that a `peek` could make. It stays within 300 while the map grows to three million keys and shrinks again, apart from a scan's own keys.
-- With keys of ordinary size, a call allocates at most a page of slots (64 KB), one of entries (512 KB), and one of cells (256 KB) or a larger table of beginnings. As the map shrinks, it's only the page of slots.
+- `most_work` covers the groups that each call had to search or change, and the longest search that a `peek` could make. In the test that grows a map to three million keys and shrinks it again, it stays within 300. That's no bound: other keys and seeds have reached 328, and a scan's own keys add to it.
+- With keys of ordinary size, a call allocates at most a page of slots (64 KB), one of entries (512 KB), and one of cells (256 KB) or a larger table of beginnings. As the map shrinks, it's only the page of slots. That's tested to 160,000 keys. The call that starts a resize also reserves a list of pages, at 3 KB for a million slots.
 - Another seed spreads out keys that were made to collide.
 
 Many indexes and sums are checked as the code runs, and aren't proved. A bug there would panic.
