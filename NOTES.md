@@ -1,20 +1,7 @@
 # Notes
 
 ## Open questions
-- **May a scan return a key twice?** The spec only says that it misses none. We allow a repeat, but
-  only if a key that the scan hadn't passed yet was removed between two installments. That includes
-  a key that the closure failed at. Passing such a key would avoid the repeat, but never retry it.
-- **What is "work"?** The spec gives no unit. We count the array slots that a call reads or writes,
-  in whole groups of eight, and the entries that it hands to a scan. A group counts once for each
-  search or change that touches it. A key's length doesn't
-  count, and nor does the time that the allocator takes. Nor does keeping the lists of pages, which
-  have about one item for 8,192 slots, or the table of at most 4,096 shared beginnings.
-- **Should a shrinking map free its memory?** It does. But the allocator returns memory to the system
-  in batches, which pauses a call for about 1 ms with ten million keys, and 19 ms with 150 million.
-  Only keeping the memory would avoid that.
-- **Should `new` demand a seed?** It defaults to 0, so anyone can make keys that all collide. A resize
-  moves those in one call, which breaks rule 5. A required seed would change callers' code, and a
-  random default would make them grant the package a port.
+None.
 
 ## Rules that must always hold
 1. A key has one current value, the one that I put last, whichever array holds it. A key that I
@@ -24,10 +11,26 @@
 3. A scan ends, even if I add keys faster than I scan them.
 4. The old array is empty before the new one fills, so there are never three arrays, and no call has
    to finish a resize in a rush.
-5. No call makes me wait for the whole map to be copied, cleared or freed.
+5. No call makes me wait for the whole map to be copied, cleared or freed, unless my keys were
+   crafted to collide under the map's seed.
 6. The most work that the map reports is never less than what one of my calls did, even a `peek`.
+7. A snapshot that I read to its end gives exactly the map as it stood at its start, each key once,
+   whatever I did meanwhile.
+8. A snapshot never changes a key's current value, or makes a scan miss a key.
+9. No call makes me wait for all that a snapshot has kept to be copied, cleared or freed. This and
+   rule 5 include starting, finishing and abandoning one.
 
 ## Other rules
+- A scan may repeat a key, but only if a key that it hadn't passed yet was removed between two
+  installments. That includes a key that the closure failed at.
+- Work is the array slots that a call reads or writes, in whole groups of eight, and the keys that
+  it hands over. A group counts once for each search or change that touches it. A key's length
+  doesn't count, and nor does the time that the allocator takes. Nor does keeping the lists of
+  pages, which have about one item for 8,192 slots, or a table of at most 4,096 shared beginnings.
+- A snapshot's work is a step for each key that's copied or handed over, for each slot of its own
+  that's read or written, and for each piece of its memory that's freed.
+- A shrinking map frees its memory, and the allocator's pauses are accepted.
+- The seed is optional, and defaults to 0.
 - An array is full when it has half as many keys as slots. It then doubles, and it halves when it's
   a quarter full, down to 16 slots.
 - A resize ends within an eighth as many calls as there were keys when it began. Calls that
@@ -40,3 +43,7 @@
 - A bookmark is only good for the map that it came from. Nothing checks that.
 - A scan whose closure fails counts the whole installment as work, and a `put` that's refused counts
   nothing.
+- A snapshot's installment whose closure fails counts the work up to and including that key.
+- Starting, reading and abandoning a snapshot each do a share of a resize, even if the start is
+  refused or there's none open.
+- A closed snapshot's memory is freed by the later calls that can edit the map, including `get`.
