@@ -16,6 +16,7 @@ import ./parts/index { Index, max_size }
 import ./parts/keys { ShortKey, max_four_block_size, max_short_size }
 import ./parts/position { Position }
 import ./parts/slots { Probe }
+import ./parts/snapshot { Snapshot }
 
 part proofs/gradualmap
 
@@ -25,8 +26,10 @@ pub type GradualMap {
   entries: Entries,
   index: Index,
   hasher: Hasher,
+  // The open snapshot. It's boxed so that a map that takes none stays small.
+  snapshot: Box<Snapshot>? = none,
   // The most work that one call has done: the array slots that it read or wrote, and the keys that
-  // it scanned. It starts at what a `peek` into an empty map reads.
+  // it handed over or copied. It starts at what a `peek` into an empty map reads.
   pub readonly most_work: Int = group_size,
 }
   // Each key has one entry, and the index has one slot for each entry, under its key's hash.
@@ -179,6 +182,10 @@ pub simd fn GradualMap.put(edit self, key: [u8], value: Int) -> ignorable Int? f
   var work = 0
   found = @find(key, edit work)
   if found.probe.position is some(position) {
+    if edit @snapshot is some(open) {
+      work += open.keep(@entries, @entries.number_of(key.size, position), @hasher)
+    }
+
     @entries.set_value(key.size, position, value)
   } else {
     if @entries.size() == max_size { fail Full {} }
@@ -201,6 +208,13 @@ pub simd fn GradualMap.remove(edit self, key: [u8]) -> ignorable Int? {
   var work = 0
   found = @find(key, edit work)
   if found.probe.position is some(position) {
+    if edit @snapshot is some(open) {
+      work += open.keep(@entries, @entries.number_of(key.size, position), @hasher)
+
+      // The last entry is about to move into the gap.
+      work += open.keep(@entries, @entries.size() - 1, @hasher)
+    }
+
     @index.remove(found.hash, found.probe, edit work)
     @entries.swap_remove(key.size, position, @hasher, (hash, from, to) => {
       @index.repoint(hash, from, to, edit work)
@@ -282,6 +296,48 @@ pub fn GradualMap.scan<E>(
     @entries.visit(bookmark.remaining - 1, visit)
     bookmark.remaining -= 1
   }
+}
+
+pub data SnapshotOpen {}
+
+SnapshotOpen is Shown {
+  fn text(self) -> Text {
+    "the map already has a snapshot open, so finish or abandon that first"
+  }
+}
+
+// Starts a snapshot, which will hand over each key that the map has now, once, with the value that
+// it has now. If one is open already, this fails and leaves that one as it was.
+pub fn GradualMap.start_snapshot(edit self) fails SnapshotOpen {
+  var work = 0
+  is_refused = @snapshot is not none
+  if not is_refused and @size() > 0 { @snapshot = Box.of(Snapshot.new(@entries, edit work)) }
+  @end_call(work)
+  if is_refused { fail SnapshotOpen {} }
+}
+
+// Returns how many keys the snapshot has yet to hand over. It's 0 just when there's none open.
+pub fn GradualMap.keys_owed(self) -> Size { @snapshot?.owed else 0 }
+
+// Calls `visit` with the snapshot's next `limit` keys and their values, or as many as are owed. If
+// `visit` fails, the installment stops there, and that key is still owed.
+pub fn GradualMap.read_snapshot<E>(edit self, limit: Size, visit: fn([u8], Int) fails E) fails E {
+  var work = 0
+  if edit @snapshot is some(open) {
+    open.read(@entries, limit, edit work, visit) catch failure {
+      @end_call(work)
+      fail failure
+    }
+  }
+
+  if @keys_owed() == 0 { @snapshot = none }
+  @end_call(work)
+}
+
+// Gives up the open snapshot, if there is one. Another can be started straight away.
+pub fn GradualMap.abandon_snapshot(edit self) {
+  @snapshot = none
+  @end_call(0)
 }
 
 type Found { hash: Hash, probe: Probe, value: Int? }

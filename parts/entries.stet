@@ -139,6 +139,14 @@ pub inline fn Entries.value(self, position: Position, key: [u8]) -> Int? {
   @short_value(position, ShortKey.new(key))
 }
 
+// Returns the number of the entry that a search found.
+pub inline fn Entries.number_of(self, key_size: Size, position: Position) -> Number {
+  match position.location() {
+    :entry(number) => number
+    :cell(cell) => @long_keys.owner(Place { key_size, cell })
+  }
+}
+
 pub inline fn Entries.set_value(edit self, key_size: Size, position: Position, value: Int) {
   spec own = (old self).number_at(key_size, position)
 
@@ -181,6 +189,11 @@ pub inline fn Entries.push(
   prove every other in 0..number { (old self).is_stored(other) and @is_stored(other) }
   prove @is_valid_but(-1)
   position
+}
+
+// Adds a copy of another list's entry. Nothing will search for it, so any hash will do.
+pub fn Entries.push_copy(edit self, source: Entries, number: Size, hasher: Hasher) {
+  source.visit(number, (key, value) => { @push(key, 1, value, hasher) })
 }
 
 inline fn Entries.store(edit self, key: [u8], hash: Hash, value: Int, hasher: Hasher) -> Position {

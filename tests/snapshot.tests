@@ -1,0 +1,156 @@
+import gradualmap { GradualMap, SnapshotOpen }
+
+type Pairs = List<(Text, Int)>
+
+fn map_of(pairs: Pairs) -> GradualMap {
+  var map = GradualMap.new()
+  for (key, value) in pairs { map.put(key, value) }
+  map
+}
+
+fn numbered(count: Size) -> Pairs { List.filled_by(count, n => ("k{n}", n)) }
+
+// Reads an installment, which has to have just as many keys as were asked for or owed.
+fn next_pairs(edit map: GradualMap, limit: Size) -> Pairs {
+  owed = map.keys_owed()
+  var pairs: Pairs = []
+  map.read_snapshot(limit, (key, value) => pairs.push((key.utf8() else panic("not text"), value)))
+  expect pairs.size == min(limit, owed) and map.keys_owed() == owed - pairs.size
+  pairs
+}
+
+test "a snapshot has the map as it stood, and the map has what came after" {
+  pairs: Pairs = [("ann", 12), ("bo", 7), ("cy", 3)]
+  var map = map_of(pairs)
+  map.start_snapshot()
+  expect map.keys_owed() == 3
+  expect map.put("ann", 2) == 12 and map.put("bo", 17) == 7 and map.remove("cy") == 3
+  map.put("di", 3)
+  expect map.keys_owed() == 3 and next_pairs(edit map, 0).is_empty()
+  var saved = next_pairs(edit map, 2)
+  expect map.keys_owed() == 1
+  saved.append(next_pairs(edit map, 2))
+  expect map.keys_owed() == 0 and saved.sorted() == pairs
+  expect map.size() == 3 and map.get("ann") == 2 and map.get("bo") == 17 and map.get("di") == 3
+}
+
+test "keys of any size outlast being overwritten, removed and put back" {
+  pairs: Pairs = [0, 23, 24, 64, 65, 5000].map(size => {
+    (copy "abcdefghijklmnopqrstuvwxyz".repeat(200)[..size], size)
+  })
+
+  var map = map_of(pairs)
+  map.start_snapshot()
+  for value in [-1, -2] {
+    for (key, _) in pairs { map.put(key, value) }
+    for (key, _) in pairs { map.remove(key) }
+  }
+
+  expect map.size() == 0 and map.keys_owed() == 6
+  expect next_pairs(edit map, 10).sorted() == pairs
+}
+
+data Busy {}
+
+test "the key that a visitor fails at is still owed, and those before it aren't" {
+  pairs: Pairs = [("a", 1), ("b", 2), ("c", 3)]
+  var map = map_of(pairs), saved: Pairs = []
+  map.start_snapshot()
+  expect map.read_snapshot(3, (key, value) => {
+    if saved.size == 1 { fail Busy {} }
+    saved.push((key.utf8_lossy(), value))
+  }) fails Busy {}
+
+  expect map.keys_owed() == 2
+  for (key, _) in pairs { map.remove(key) }
+  saved.append(next_pairs(edit map, 3))
+  expect map.keys_owed() == 0 and saved.sorted() == pairs
+}
+
+test "one snapshot is open at a time, and nothing of an abandoned one shows in the next" {
+  var map = GradualMap.new()
+  map.start_snapshot()
+  expect map.keys_owed() == 0 and next_pairs(edit map, 1).is_empty()
+  map.abandon_snapshot()
+
+  map.put("a", 1)
+  map.put("b", 2)
+  map.start_snapshot()
+  map.put("a", 10)
+  expect map.start_snapshot() fails SnapshotOpen {}
+  expect map.keys_owed() == 2
+  expect next_pairs(edit map, 1) is [("a", 1) | ("b", 2)]
+
+  map.remove("b")
+  map.put("c", 30)
+  map.abandon_snapshot()
+  expect map.keys_owed() == 0
+  map.start_snapshot()
+  map.put("a", 100)
+  expect next_pairs(edit map, 5).sorted() is [("a", 10), ("c", 30)]
+}
+
+test "a snapshot is closed as soon as it owes nothing" {
+  size = each(0, 1, 3)
+  var map = map_of(numbered(size))
+  map.start_snapshot()
+  if size > 0 { _ = next_pairs(edit map, size) }
+  expect map.start_snapshot() succeeds
+}
+
+test "a snapshot outlasts the map growing a hundredfold and being emptied" {
+  var map = map_of(numbered(1000))
+  map.start_snapshot()
+  var saved = next_pairs(edit map, 100)
+  for n in 0..100_000 {
+    map.put("n{n}", n)
+    if n % 1000 == 999 { saved.append(next_pairs(edit map, 1)) }
+  }
+
+  for n in 0..1000 { map.remove("k{n}") }
+  for n in 0..100_000 { map.remove("n{n}") }
+  expect map.size() == 0 and map.keys_owed() == 800
+  for _ in 0..8 { saved.append(next_pairs(edit map, 100)) }
+  expect map.keys_owed() == 0 and saved.sorted() == numbered(1000).sorted()
+  expect saved.sum(pair => pair.1) == 499_500
+}
+
+test "a scan beside a snapshot sees the current values" {
+  pairs: Pairs = List.filled_by(1000, n => ("k{n}", 1))
+  var map = map_of(pairs), scanned = List<Text>(), saved: Pairs = []
+  var bookmark = map.start_scan()
+  map.scan(edit bookmark, 300, (key, _) => scanned.push(key.utf8_lossy()))
+  map.start_snapshot()
+  for (key, _) in pairs { map.put(key, 2) }
+  while map.keys_owed() > 0 or not bookmark.is_done() {
+    map.scan(edit bookmark, 50, (key, value) => {
+      expect value == 2
+      scanned.push(key.utf8_lossy())
+    })
+
+    saved.append(next_pairs(edit map, 50))
+  }
+
+  expect scanned.sorted() == pairs.map(pair => pair.0).sorted() and saved.sorted() == pairs.sorted()
+}
+
+test "an installment moves a resize along, and its keys count as work, even if it fails" {
+  is_failing = each(false, true)
+  var map = map_of(numbered(1024))
+  map.start_snapshot()
+  expect map.is_resizing()
+  for _ in 0..128 {
+    map.read_snapshot(1, (_, _) => {
+      if is_failing { fail Busy {} }
+    }) catch _ {}
+  }
+
+  expect not map.is_resizing()
+  var count = 0
+  map.read_snapshot(800, (_, _) => {
+    count += 1
+    if is_failing and count == 800 { fail Busy {} }
+  }) catch _ {}
+
+  expect 800 <= map.most_work < 900
+}
