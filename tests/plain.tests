@@ -1,9 +1,15 @@
 // Compares every answer with those of a plain version, which has no hashing or resizing of its own.
-import gradualmap { GradualMap }
+import gradualmap { GradualMap, SnapshotOpen }
 import random
 
 // A Map keeps its entries in a list, and fills a gap with the last one, as a GradualMap does.
-type Plain { map: Map<List<u8>, Int> = Map(), capacity: Size = 8, remaining: Size = 0 }
+// Its snapshot, `owed`, is a whole copy.
+type Plain {
+  map: Map<List<u8>, Int> = Map(),
+  capacity: Size = 8,
+  remaining: Size = 0,
+  owed: Map<List<u8>, Int> = Map(),
+}
 
 fn Plain.resize(edit self) {
   if @map.size == @capacity { @capacity *= 2 }
@@ -32,8 +38,41 @@ fn key_for(shape: Shape, n: Size) -> List<u8> {
   }
 }
 
+data Busy {}
+
+// Reads an installment, with a visitor that fails once it has taken `room` keys.
+fn compare_installments(edit map: GradualMap, edit plain: Plain, limit: Size, room: Size) {
+  due = min(limit, plain.owed.size)
+  var count = 0, has_failed = false
+  map.read_snapshot(limit, (key, value) => {
+    expect plain.owed.get(key) == value
+    if count == room { fail Busy {} }
+    plain.owed.swap_remove(key)
+    count += 1
+  }) catch _ {
+    has_failed = true
+  }
+
+  expect count == min(due, room) and has_failed == (room < due)
+}
+
+// Makes one call on both snapshots. Many are abandoned, and many last long enough to be finished.
+fn compare_snapshots(edit map: GradualMap, edit plain: Plain, edit rng: random.Rng) {
+  if rng.below(plain.map.size + 2) == 0 {
+    map.abandon_snapshot()
+    plain.owed = Map()
+  } else if rng.below(4) > 0 {
+    compare_installments(edit map, edit plain, rng.below(6), rng.below(8))
+  } else if plain.owed.is_empty() {
+    map.start_snapshot()
+    plain.owed = plain.map
+  } else {
+    expect map.start_snapshot() fails SnapshotOpen {}
+  }
+}
+
 // Grows both maps, mixes the calls, and shrinks them again.
-fn compare_lives(shape: Shape, key_count: Size, seed: u64) {
+fn compare_lives(shape: Shape, key_count: Size, seed: u64, takes_snapshots: Bool) {
   var map = GradualMap.new(seed), plain = Plain {}, rng = random.new(key_count)
   var bookmark = map.start_scan()
   for call in 0..4 * key_count {
@@ -52,6 +91,8 @@ fn compare_lives(shape: Shape, key_count: Size, seed: u64) {
 
     plain.resize()
     expect map.size() == plain.map.size and map.capacity() == plain.capacity
+    if takes_snapshots and rng.below(2) == 0 { compare_snapshots(edit map, edit plain, edit rng) }
+    expect map.keys_owed() == plain.owed.size
     if call % (key_count / 8 + 1) == 0 {
       if bookmark.is_done() {
         (bookmark, plain.remaining) = (map.start_scan(), plain.map.size)
@@ -64,10 +105,14 @@ fn compare_lives(shape: Shape, key_count: Size, seed: u64) {
   }
 
   expect map.size() == 0
+  compare_installments(edit map, edit plain, 1 << 56, 1 << 56)
+  expect map.keys_owed() == 0
 }
 
 test "a small map gives the plain version's answers" (shape: Shape, key_count: u8, seed: u64) {
-  compare_lives(shape, key_count, seed)
+  for takes_snapshots in [false, true] { compare_lives(shape, key_count, seed, takes_snapshots) }
 }
 
-test "a large map gives the plain version's answers" { compare_lives(each(Shape.all), 10_000, 0) }
+test "a large map gives the plain version's answers" {
+  compare_lives(each(Shape.all), 10_000, 0, each(false, true))
+}
