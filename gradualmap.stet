@@ -16,7 +16,7 @@ import ./parts/index { Index, max_size }
 import ./parts/keys { ShortKey, max_four_block_size, max_short_size }
 import ./parts/position { Position }
 import ./parts/slots { Probe }
-import ./parts/snapshot { Snapshot }
+import ./parts/snapshot { Leftovers, Snapshot }
 
 part proofs/gradualmap
 
@@ -28,6 +28,7 @@ pub type GradualMap {
   hasher: Hasher,
   // The open snapshot. It's boxed so that a map that takes none stays small.
   snapshot: Box<Snapshot>? = none,
+  leftovers: Leftovers = Leftovers.new(),
   // The most work that one call has done: the array slots that it read or wrote, and the keys that
   // it handed over or copied. It starts at what a `peek` into an empty map reads.
   pub readonly most_work: Int = group_size,
@@ -113,7 +114,8 @@ pub fn GradualMap.capacity(self) -> Size { @index.capacity() }
 // Returns whether there's an old array that's still being emptied.
 pub fn GradualMap.is_resizing(self) -> Bool { @index.is_resizing() }
 
-// Returns a key's value. It edits the map because it does its share of a resize.
+// Returns a key's value. It edits the map because it does its share of a resize, and of freeing a
+// closed snapshot.
 pub inline fn GradualMap.get(edit self, key: [u8]) -> Int? {
   claim result == @value_of(key)
   claim every other: List<u8> { @value_of(other) == (old self).value_of(other) }
@@ -141,7 +143,7 @@ inline fn GradualMap.get_at_a_glance(edit self, key: [u8]) -> Int? {
   claim result == @value_of(key) and @entries.items == old @entries.items
 
   // A glance reads one group, and `most_work` is never less than that.
-  if not @is_resizing() and @glance(key) is some(found) {
+  if not @is_resizing() and @leftovers.is_empty() and @glance(key) is some(found) {
     proof a_search_finds_the_value(self, key, found)
     return found.value
   }
@@ -330,14 +332,18 @@ pub fn GradualMap.read_snapshot<E>(edit self, limit: Size, visit: fn([u8], Int) 
     }
   }
 
-  if @keys_owed() == 0 { @snapshot = none }
+  if @keys_owed() == 0 { @close_snapshot() }
   @end_call(work)
 }
 
 // Gives up the open snapshot, if there is one. Another can be started straight away.
 pub fn GradualMap.abandon_snapshot(edit self) {
-  @snapshot = none
+  @close_snapshot()
   @end_call(0)
+}
+
+fn GradualMap.close_snapshot(edit self) {
+  if @snapshot.take() is some(closed) { @leftovers.add(closed) }
 }
 
 type Found { hash: Hash, probe: Probe, value: Int? }
@@ -395,9 +401,10 @@ inline fn GradualMap.has_key_at(self, position: Position, key: [u8]) -> Bool? {
   @entries.value(position, key) is not none
 }
 
-// Does the call's share of a resize, and records all the work that the call did.
+// Does the call's share of resizing and freeing, and records all the work that the call did.
 inline fn GradualMap.end_call(edit self, own_work: Int) {
   var work = own_work
   @index.advance(edit work)
+  if not @leftovers.is_empty() { work += @leftovers.free_some() }
   @most_work = max(@most_work, work)
 }

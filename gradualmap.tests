@@ -1,6 +1,7 @@
 import random
 import sim
 import ./parts/index { groups_searched, snapshot_of }
+import ./parts/snapshot { pieces_left }
 
 test "a key has the value that was put last, until it's removed" {
   var map = GradualMap.new()
@@ -294,4 +295,73 @@ test "no call does much work or allocates much, however large the map gets" {
 
   expect most_bytes < byte_limit
   expect map.most_work < 300
+}
+
+type LaterCall = get | put | remove | scan | start | read | abandon
+
+test "each later call frees two pieces of a closed snapshot, and counts them as work" {
+  (is_finished, call) = (each(false, true), each(LaterCall.all))
+  keys = List.filled_by(50, n => n.zero_pad(40_000 + 1000 * n))
+  var map = GradualMap.new()
+  for key in keys { map.put(key, 0) }
+  map.start_snapshot()
+  for key in keys { map.put(key, 1) }
+  expect sim.bytes_allocated(() => {
+    if is_finished {
+      map.read_snapshot(50, (_, _) => {})
+    } else {
+      map.abandon_snapshot()
+    }
+  }) < 1000
+
+  expect pieces_left(map.leftovers) > 15
+  var bookmark = map.start_scan()
+  while not map.leftovers.is_empty() {
+    before = pieces_left(map.leftovers)
+    map.most_work = 0
+    match call {
+      :get => _ = map.get("absent")
+      :put => map.put("ann", 1)
+      :remove => map.remove("absent")
+      :scan => map.scan(edit bookmark, 0, (_, _) => {})
+      :start => map.start_snapshot() catch _ {}
+      :read => map.read_snapshot(0, (_, _) => {})
+      :abandon => map.abandon_snapshot()
+    }
+
+    freed = before - pieces_left(map.leftovers)
+    expect freed == min(before, 2) and map.most_work >= freed
+  }
+}
+
+test "snapshots don't pile up, even if each copy takes a page" {
+  (count, removes) = (each(0, 1, 8), each(false, true))
+  keys = List.filled_by(16, n => n.zero_pad(140_000))
+  var map = GradualMap.new()
+  for key in keys { map.put(key, 0) }
+  for round in 0..30 {
+    map.start_snapshot()
+    changed = keys[round % 2 * 8..][..count]
+    if removes {
+      for key in changed { map.remove(key) }
+    }
+
+    for key in changed { map.put(key, round) }
+    map.abandon_snapshot()
+
+    // One snapshot has at most a page for each key, one of entries, one of links, and itself.
+    expect pieces_left(map.leftovers) <= 16 + 3
+  }
+}
+
+test "a change's work includes the copies that it makes for a snapshot" {
+  var map = map_of(3)
+  map.start_snapshot()
+
+  // A copy reads a link, writes it, and adds an entry.
+  map.most_work = 0
+  map.put(key_for(1), -1)
+  expect map.most_work == 8 + 3
+  map.remove(key_for(0))
+  expect map.most_work == 2 * (8 + 8) + 2 * 3
 }

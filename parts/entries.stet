@@ -347,3 +347,6 @@ inline fn Entries.hash_of(self, number: Number, hasher: Hasher) -> Hash {
   size = @prefixes.join(entry.bytes, edit buffer)
   hasher.hash(buffer[..size])
 }
+
+// Frees a page, or returns false if there's none. The entries are good for nothing else afterward.
+pub fn Entries.free_page(edit self) -> Bool { @long_keys.free_page() or @list.free_last_page() }

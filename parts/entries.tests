@@ -1,4 +1,6 @@
 import sim
+import ./long_keys { pages_of_cells }
+import ./paged { pages_of }
 
 const hasher = Hasher.new(0)
 
@@ -103,4 +105,8 @@ test "adding an entry allocates a page at most, and removing one allocates nothi
       () => entries.swap_remove(1, Position.of_entry(0), hasher, (_, _, _) => {})
     ) == 0
   }
+}
+
+pub fn pages_of_entries(entries: Entries) -> Int {
+  pages_of(entries.list) + pages_of_cells(entries.long_keys)
 }

@@ -266,3 +266,15 @@ inline fn Shelf.pop(edit self) {
   cells_per_page = 1 << @page_bits
   @pages.truncate((Int(last) + (cells_per_page >> 1) + cells_per_page - 1) >> @page_bits)
 }
+
+// Frees a page, or returns false if there's none. The keys are good for nothing else afterward.
+pub fn LongKeys.free_page(edit self) -> Bool {
+  while not @shelves.is_empty() {
+    decreases @shelves.size
+
+    if @shelves[@shelves.size - 1].pages.pop() is not none { return true }
+    _ = @shelves.pop()
+  }
+
+  false
+}

@@ -78,3 +78,5 @@ test "a shelf gets and frees its memory a page at a time" {
     expect keys.shelves[shelf_for(key.size)].pages.size >= page_count - 1
   }
 }
+
+pub fn pages_of_cells(keys: LongKeys) -> Int { keys.shelves.sum(shelf => shelf.pages.size) }

@@ -116,3 +116,10 @@ pub fn Paged.free_passed(edit self, from: Size, to: Size) {
   for number in (from >> page_bits)..(to >> page_bits) { @pages[number] = [] }
   @passed = proof_only(max(@passed, to))
 }
+
+// Frees the last page, with its items. Returns false if there's none.
+pub fn Paged.free_last_page(edit self) -> Bool {
+  if @pages.pop() is none { return false }
+  @size = min(@size, @pages.size << page_bits)
+  true
+}

@@ -70,3 +70,13 @@ test "a page is freed once all of it has been passed" {
   paged.free_passed(page_size - 1, page_size)
   expect paged.get(page_size - 1) is none and paged.get(page_size) == page_size
 }
+
+pub fn pages_of<T: Owned, bits>(paged: Paged<T, bits>) -> Size { paged.pages.size }
+
+test "freeing the last page keeps the items before it" {
+  var paged = numbers(page_size + 1)
+  expect paged.free_last_page()
+  expect paged.size == page_size and paged.get(page_size - 1) == page_size - 1
+  expect paged.free_last_page()
+  expect not paged.free_last_page()
+}

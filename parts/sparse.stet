@@ -81,3 +81,6 @@ fn Sparse.find_or_add_node(edit self, id: Size, edit work: Int) -> u32 {
   work += node_size + 1
   node
 }
+
+// Frees a page, or returns false if there's none. The array is good for nothing else afterward.
+pub fn Sparse.free_page(edit self) -> Bool { @nodes.free_last_page() }

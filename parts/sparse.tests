@@ -1,4 +1,7 @@
 import sim
+import ./paged { pages_of }
+
+pub fn pages_of_array(array: Sparse) -> Size { pages_of(array.nodes) }
 
 type Step = get(u8) | set(u8, Number)
 

@@ -1,4 +1,5 @@
 import gradualmap { GradualMap, SnapshotOpen }
+import sim
 
 type Pairs = List<(Text, Int)>
 
@@ -153,4 +154,42 @@ test "an installment moves a resize along, and its keys count as work, even if i
   }) catch _ {}
 
   expect 800 <= map.most_work < 900
+}
+
+test "a snapshot of a map that doesn't change takes next to no memory, whatever its size" {
+  size = each(100, 50_000)
+  var map = map_of(numbered(size))
+  expect not map.is_resizing()
+  expect sim.bytes_allocated(() => {
+    map.start_snapshot()
+    while map.keys_owed() > 0 {
+      map.read_snapshot(100, (_, _) => {})
+    }
+  }) < 1500
+}
+
+test "changing a key again takes no more memory" {
+  key = "k".repeat(each(1, 40, 70))
+  var map = map_of([(key, 0)] + numbered(100))
+  map.start_snapshot()
+  for round in 0..1000 {
+    allocated = sim.bytes_allocated(() => {
+      map.put(key, round)
+      map.remove(key)
+      map.put(key, -round)
+    })
+
+    expect round == 0 or allocated == 0
+  }
+}
+
+test "a call allocates a few pages at most, however much a snapshot has copied" {
+  keys = List.filled_by(100_000, n => n.zero_pad([8, 40, 70][n % 3]))
+  var map = map_of(keys.map(key => (key, 0)))
+  map.start_snapshot()
+
+  // That's a page each of entries, cells and slots, and the first of links. The copies take 6 MB.
+  for key in keys {
+    expect sim.bytes_allocated(() => { map.remove(key) }) < 1_400_000
+  }
 }
