@@ -8,7 +8,8 @@
 pub module
 
 import ./parts/entries {
-  Entries, Item, copies_in, hand_over, has_hashes, is_swap_removal, positions_lead_back,
+  Entries, Item, copies_in, hand_over, has_hashes, has_no_key_twice, is_swap_removal,
+  positions_lead_back,
 }
 import ./parts/group { Hash, Slot, group_size }
 import ./parts/hash { Hasher }
@@ -38,6 +39,21 @@ pub type GradualMap {
     and has_no_key_twice(@entries.items)
     and has_hashes(@entries.items, @hasher)
   claim every slot: Slot { @index.copies(slot) == copies_in(@entries.items, slot) }
+  claim if @snapshot is some(open) {
+    // An open snapshot owes a key, and can still find each one that it owes.
+    open.owed > 0
+      and has_no_key_twice(open.items)
+      and open.is_valid()
+      and open.is_in_step_with(@entries.items)
+  }
+  claim every pub method except [start_snapshot, read_snapshot, abandon_snapshot] {
+    @owes_the_same_as(old self)
+  }
+  claim every pub method except [put, remove] {
+    // Only those two change the map that lookups and scans see.
+    @size() == (old self).size()
+      and every any_key: List<u8> { @value_of(any_key) == (old self).value_of(any_key) }
+  }
   claim every pub method {
     // No key that stays in the map gets behind any scan.
     every kept: List<u8> {
@@ -79,6 +95,20 @@ pub spec fn GradualMap.is_ahead(self, key: [u8], bookmark: Bookmark) -> Bool {
   find_key(@entries.items, key) is some(number) and number < bookmark.remaining
 }
 
+// The value that the open snapshot has yet to hand over for a key.
+pub spec fn GradualMap.owed_value(self, key: [u8]) -> Int? {
+  claim if @keys_owed() == 0 { result is none }
+
+  open = try @snapshot
+  number = try find_key(open.items, key)
+  if number < open.owed { open.items[number].value } else { none }
+}
+
+pub spec fn GradualMap.owes_the_same_as(self, before: GradualMap) -> Bool {
+  @keys_owed() == before.keys_owed()
+    and every key: List<u8> { @owed_value(key) == before.owed_value(key) }
+}
+
 // The most calls that a resize can still take, not counting those that only read the map.
 pub spec fn GradualMap.calls_left(self) -> Int { @index.calls_left() }
 
@@ -99,7 +129,7 @@ Full is Shown {
 // Makes an empty map. If strangers choose the keys, pass a random seed, so that they can't work out
 // beforehand which keys collide.
 pub fn GradualMap.new(seed: u64 = 0) -> GradualMap {
-  claim result.size() == 0 and result.is_on_schedule()
+  claim result.size() == 0 and result.keys_owed() == 0 and result.is_on_schedule()
   claim every key: List<u8> { result.value_of(key) is none }
 
   GradualMap { entries: Entries.new(), index: Index.new(), hasher: Hasher.new(seed) }
@@ -311,6 +341,12 @@ SnapshotOpen is Shown {
 // Starts a snapshot, which will hand over each key that the map has now, once, with the value that
 // it has now. If one is open already, this fails and leaves that one as it was.
 pub fn GradualMap.start_snapshot(edit self) fails SnapshotOpen {
+  claim fails == ((old self).keys_owed() > 0)
+  claim if fails { @owes_the_same_as(old self) }
+  claim if succeeds {
+    @keys_owed() == @size() and every key: List<u8> { @owed_value(key) == @value_of(key) }
+  }
+
   var work = 0
   is_refused = @snapshot is not none
   if not is_refused and @size() > 0 { @snapshot = Box.of(Snapshot.new(@entries, edit work)) }
@@ -324,26 +360,40 @@ pub fn GradualMap.keys_owed(self) -> Size { @snapshot?.owed else 0 }
 // Calls `visit` with the snapshot's next `limit` keys and their values, or as many as are owed. If
 // `visit` fails, the installment stops there, and that key is still owed.
 pub fn GradualMap.read_snapshot<E>(edit self, limit: Size, visit: fn([u8], Int) fails E) fails E {
+  spec due = min(limit, (old self).keys_owed())
+
+  // It only hands over what's owed, and no key twice.
+  claim before hand_over(key, value) { (old self).owed_value(key) == value }
+  claim before hand_over(key, _) { not hand_over(key) called }
+
+  // A key is owed until its visit succeeds, and no longer.
+  claim every key: List<u8> {
+    @owed_value(key) == if hand_over(key) returned _ { none } else { (old self).owed_value(key) }
+  }
+
+  claim if succeeds { hand_over.calls.size == due and not hand_over failed _ }
+  claim if fails { hand_over.calls.size <= due and hand_over failed _ }
+  claim @keys_owed() == (old self).keys_owed() - hand_over.calls.size + Int(fails)
+
   var work = 0
   if edit @snapshot is some(open) {
     open.read(@entries, limit, edit work, visit) catch failure {
       @end_call(work)
       fail failure
     }
+
+    if open.owed == 0 { @leftovers.take_from(edit @snapshot) }
   }
 
-  if @keys_owed() == 0 { @close_snapshot() }
   @end_call(work)
 }
 
 // Gives up the open snapshot, if there is one. Another can be started straight away.
 pub fn GradualMap.abandon_snapshot(edit self) {
-  @close_snapshot()
-  @end_call(0)
-}
+  claim @keys_owed() == 0
 
-fn GradualMap.close_snapshot(edit self) {
-  if @snapshot.take() is some(closed) { @leftovers.add(closed) }
+  @leftovers.take_from(edit @snapshot)
+  @end_call(0)
 }
 
 type Found { hash: Hash, probe: Probe, value: Int? }

@@ -10,3 +10,10 @@ pub fn scan_until(edit map: GradualMap, edit bookmark: Bookmark, limit: Size, re
     if key == refused { fail Refused {} }
   })
 }
+
+// The same goes for `read_snapshot`.
+pub fn read_until(edit map: GradualMap, limit: Size, refused: [u8]) {
+  map.read_snapshot(limit, (key, _) => {
+    if key == refused { fail Refused {} }
+  })
+}

@@ -86,17 +86,21 @@ pub inline fn Entries.visit<E>(self, number: Size, visit: fn([u8], Int) fails E)
   claim if succeeds { hand_over(@items[number].key) returned _ }
 
   prove @is_valid_but(-1) and @is_stored(number)
+  @unpack(number, (key, value) => hand_over(key, value, visit))
+}
 
+// This has no claims, since they'd have to hold for whatever `receive` could have captured.
+inline fn Entries.unpack<E>(self, number: Size, receive: fn([u8], Int) fails E) fails E {
   entry = @list.at(number)
   if entry.form <= max_short_size {
-    hand_over(entry.bytes[..entry.form], entry.value, visit)
+    receive(entry.bytes[..entry.form], entry.value)
   } else if entry.form == split_form {
     var buffer = [u8(0); max_four_block_size]
     size = @prefixes.join(entry.bytes, edit buffer)
-    hand_over(buffer[..size], entry.value, visit)
+    receive(buffer[..size], entry.value)
   } else {
     place = entry.place()
-    hand_over(@long_keys.key(place), @long_keys.value(place), visit)
+    receive(@long_keys.key(place), @long_keys.value(place))
   }
 }
 
@@ -141,6 +145,8 @@ pub inline fn Entries.value(self, position: Position, key: [u8]) -> Int? {
 
 // Returns the number of the entry that a search found.
 pub inline fn Entries.number_of(self, key_size: Size, position: Position) -> Number {
+  claim result == @number_at(key_size, position)
+
   match position.location() {
     :entry(number) => number
     :cell(cell) => @long_keys.owner(Place { key_size, cell })
@@ -193,7 +199,15 @@ pub inline fn Entries.push(
 
 // Adds a copy of another list's entry. Nothing will search for it, so any hash will do.
 pub fn Entries.push_copy(edit self, source: Entries, number: Size, hasher: Hasher) {
-  source.visit(number, (key, value) => { @push(key, 1, value, hasher) })
+  spec last = (old self).size()
+
+  proved require @is_valid() and source.is_valid() and number < source.items.size
+  claim @is_valid() and @items.size == last + 1 and @items == old @items + [@items[last]]
+  claim @items[last].key == source.items[number].key
+    and @items[last].value == source.items[number].value
+
+  prove source.is_valid_but(-1) and source.is_stored(number)
+  source.unpack(number, (key, value) => { @push(key, 1, value, hasher) })
 }
 
 inline fn Entries.store(edit self, key: [u8], hash: Hash, value: Int, hasher: Hasher) -> Position {

@@ -3,23 +3,45 @@
 // A snapshot goes down the entries' numbers, from the last to the first. Before the map first
 // changes the entry at a number that's still owed, the snapshot takes a copy. So each number has
 // either a copy or the entry that it began with, and reading never has to skip one.
-import ./entries { Entries }
+import ./entries { Entries, Item, hand_over, has_no_key_twice }
 import ./hash { Hasher }
 import ./sparse { Count, Sparse }
 
+part proofs/snapshot
+
 // The numbers below `owed` have yet to be handed over. `copy_numbers` says where their copies are.
-pub type Snapshot { pub readonly owed: Size, copies: Entries, copy_numbers: Sparse }
+pub type Snapshot {
+  pub readonly owed: Size,
+  copies: Entries,
+  copy_numbers: Sparse,
+  // The entries that it began with.
+  pub readonly items: ProofOnly<List<Item>>,
+}
 
 pub fn Snapshot.new(entries: Entries, edit work: Int) -> Snapshot {
   require entries.size() > 0
+  proved require entries.is_valid()
+  claim result.items == entries.items and result.owed == entries.size()
+  claim result.is_valid() and result.is_in_step_with(entries.items)
 
   size = entries.size()
-  Snapshot { owed: size, copies: Entries.new(), copy_numbers: Sparse.new(size, edit work) }
+  Snapshot {
+    owed: size,
+    copies: Entries.new(),
+    copy_numbers: Sparse.new(size, edit work),
+    items: proof_only(entries.items),
+  }
 }
 
 // Copies an entry that's about to be changed, moved or removed, if it's owed and has no copy yet.
 // Returns the work that it did.
 pub fn Snapshot.keep(edit self, entries: Entries, number: Size, hasher: Hasher) -> Int {
+  proved require @is_valid() and entries.is_valid() and @is_in_step_with(entries.items)
+  claim @is_valid() and @owed == old @owed and @items == old @items
+  claim every other in 0..@owed {
+    @has_copy(other) == (other == number or (old self).has_copy(other))
+  }
+
   var work = 0
   if number >= @owed or @copy_numbers.get(number, edit work) is not none { return work }
   @copy_numbers.set(number, u32(@copies.size()), edit work)
@@ -35,14 +57,29 @@ pub inline fn Snapshot.read<E>(
   edit work: Int,
   visit: fn([u8], Int) fails E,
 ) fails E {
+  spec start = old @owed
+
+  proved require @is_valid() and entries.is_valid() and @is_in_step_with(entries.items)
+  proved require has_no_key_twice(@items)
+
   end = max(@owed - limit, 0)
   while @owed > end {
+    invariant @is_valid() and @is_in_step_with(entries.items) and @items == old @items
+    invariant end <= @owed <= start
+
+    // The keys that have been handed over are just those that are no longer owed.
+    invariant hand_over.calls.size == start - @owed
+    invariant every number in @owed..start { hand_over(@items[number].key) returned _ }
+    invariant every number in 0..@owed { not hand_over(@items[number].key) called }
+    invariant not hand_over failed _
     decreases @owed
 
     work += 1
     if @copy_numbers.get(@owed - 1, edit work) is some(copy_number) {
+      prove @is_original(@owed - 1, @copies.items, copy_number)
       @copies.visit(copy_number, visit)
     } else {
+      prove @is_original(@owed - 1, entries.items, @owed - 1)
       entries.visit(@owed - 1, visit)
     }
 
@@ -60,7 +97,10 @@ pub fn Leftovers.new() -> Leftovers { Leftovers { snapshots: [] } }
 
 pub inline fn Leftovers.is_empty(self) -> Bool { @snapshots.is_empty() }
 
-pub fn Leftovers.add(edit self, take closed: Box<Snapshot>) { @snapshots.push(closed) }
+// Closes the open snapshot, if there is one.
+pub fn Leftovers.take_from(edit self, edit open: Box<Snapshot>?) {
+  if open.take() is some(closed) { @snapshots.push(closed) }
+}
 
 // Does one call's share of freeing, and returns the number of pieces that it freed. A piece is a
 // page, or what's left of a snapshot that has no more pages.

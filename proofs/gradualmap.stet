@@ -1,12 +1,6 @@
 // Why the entries and the index together behave as a map.
 part of gradualmap
 
-spec fn has_no_key_twice(items: [Item]) -> Bool {
-  every later in 0..items.size {
-    every at in 0..later { items[at].key != items[later].key }
-  }
-}
-
 spec fn find_key(items: [Item], key: [u8]) -> Int? {
   opaque
 

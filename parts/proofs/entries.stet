@@ -156,6 +156,12 @@ proof fn a_position_has_one_key(entries: Entries, position: Position, key: [u8])
   }
 }
 
+pub spec fn has_no_key_twice(items: [Item]) -> Bool {
+  every later in 0..items.size {
+    every at in 0..later { items[at].key != items[later].key }
+  }
+}
+
 pub spec fn has_hashes(items: [Item], hasher: Hasher) -> Bool {
   every item in items { item.slot.hash == hasher.hash_for(item.key) }
 }
