@@ -410,6 +410,8 @@ inline fn GradualMap.find(self, key: [u8], edit work: Int) -> Found {
   }
 
   (found, search_work) = @search(key)
+
+  // A full search is right for the same reason that a glance is.
   proof a_search_finds_the_value(self, key, found)
   work += search_work
   found

@@ -248,7 +248,6 @@ inline fn Slots.append(edit self, added: Group) {
     @copies(slot) == (old self).copies(slot) + added.copies(slot)
   }
 
-  proof the_empty_group_is_empty()
   @add_group(added)
 }
 
@@ -401,7 +400,6 @@ inline fn Slots.move_whole(self, at: Size, end: Size, edit target: Slots, edit w
   }
 
   if target.shift != @shift + 1 or at + 1 == end { return 0 }
-  proof copies_start_with_a_group(self, at + 1)
   next = @group_at(at + 1)
   if group.count() + next.count() > group_size { return 0 }
   target.append(group.joined(next))

@@ -80,10 +80,7 @@ proof fn passed_slots_are_no_higher(slots: Slots, at: Int, slot: Slot) {
   claim slots.boundary() <= slots.floor(at) and slots.copies(slot) >= slots.copies_from(at, slot)
   claim slot.hash <= slots.floor(at) or slots.copies(slot) == slots.copies_from(at, slot)
 
-  if at > slots.front {
-    floors_rise(slots, at - 1)
-    passed_slots_are_no_higher(slots, at - 1, slot)
-  }
+  if at > slots.front { passed_slots_are_no_higher(slots, at - 1, slot) }
 }
 
 proof fn taken_slots_come_first(source: Slots, at: Int, before: Slots, target: Slots) {
@@ -110,7 +107,6 @@ proof fn a_group_is_below(slots: Slots, at: Int, limit: Int) {
   claim slots.group(at).used() == 0 or slots.group(at).low() < limit
 
   first = slots.group(at).slot(0)
-  prove slots.group(at).used() == 0 or slots.group(at).has_at(0, first)
   copies_are_in_lanes(slots.group(at), first)
 }
 
