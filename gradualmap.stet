@@ -7,6 +7,7 @@
 
 pub module
 
+import hint
 import ./parts/entries {
   Entries, Item, copies_in, hand_over, has_hashes, has_no_key_twice, is_swap_removal,
   positions_lead_back,
@@ -238,15 +239,9 @@ pub simd fn GradualMap.remove(edit self, key: [u8]) -> ignorable Int? {
   }
 
   var work = 0
+  if @snapshot is not none { work += @keep_for_removal(key) }
   found = @find(key, edit work)
   if found.probe.position is some(position) {
-    if edit @snapshot is some(open) {
-      work += open.keep(@entries, @entries.number_of(key.size, position), @hasher)
-
-      // The last entry is about to move into the gap.
-      work += open.keep(@entries, @entries.size() - 1, @hasher)
-    }
-
     @index.remove(found.hash, found.probe, edit work)
     @entries.swap_remove(key.size, position, @hasher, (hash, from, to) => {
       @index.repoint(hash, from, to, edit work)
@@ -261,6 +256,22 @@ pub simd fn GradualMap.remove(edit self, key: [u8]) -> ignorable Int? {
 
   @end_call(work)
   found.value
+}
+
+// Has the snapshot copy a key's entry, and the last one, which will move into the gap. Returns the
+// work that it did. It makes its own search, since a call in the middle of `remove` would slow a
+// map that takes no snapshots.
+simd fn GradualMap.keep_for_removal(edit self, key: [u8]) -> Int {
+  hint.no_inline()
+
+  var work = 0
+  found = @find(key, edit work)
+  if found.probe.position is some(position) and edit @snapshot is some(open) {
+    work += open.keep(@entries, @entries.number_of(key.size, position), @hasher)
+    work += open.keep(@entries, @entries.size() - 1, @hasher)
+  }
+
+  work
 }
 
 // A scan's place in a map. It's eight bytes, and the map doesn't know of it, so it can be copied or

@@ -362,6 +362,8 @@ test "a change's work includes the copies that it makes for a snapshot" {
   map.most_work = 0
   map.put(key_for(1), -1)
   expect map.most_work == 8 + 3
+
+  // A removal searches once more, for the snapshot, and copies two entries.
   map.remove(key_for(0))
-  expect map.most_work == 2 * (8 + 8) + 2 * 3
+  expect map.most_work == 2 * (8 + 8) + 8 + 2 * 3
 }
