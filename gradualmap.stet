@@ -7,7 +7,6 @@
 
 pub module
 
-import hint
 import ./parts/entries {
   Entries, Item, copies_in, hand_over, has_hashes, has_no_key_twice, is_swap_removal,
   positions_lead_back,
@@ -262,8 +261,6 @@ pub simd fn GradualMap.remove(edit self, key: [u8]) -> ignorable Int? {
 // work that it did. It makes its own search, since a call in the middle of `remove` would slow a
 // map that takes no snapshots.
 simd fn GradualMap.keep_for_removal(edit self, key: [u8]) -> Int {
-  hint.no_inline()
-
   var work = 0
   found = @find(key, edit work)
   if found.probe.position is some(position) and edit @snapshot is some(open) {

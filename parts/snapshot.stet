@@ -3,7 +3,6 @@
 // A snapshot goes down the entries' numbers, from the last to the first. Before the map first
 // changes the entry at a number that's still owed, the snapshot takes a copy. So each number has
 // either a copy or the entry that it began with, and reading never has to skip one.
-import hint
 import ./entries { Entries, Item, hand_over, has_no_key_twice }
 import ./hash { Hasher }
 import ./sparse { Count, Sparse }
@@ -42,9 +41,6 @@ pub fn Snapshot.keep(edit self, entries: Entries, number: Size, hasher: Hasher) 
   claim every other in 0..@owed {
     @has_copy(other) == (other == number or (old self).has_copy(other))
   }
-
-  // Inside `put`, this code would slow a map that takes no snapshots.
-  hint.no_inline()
 
   var work = 0
   if number >= @owed or @copy_numbers.get(number, edit work) is not none { return work }
