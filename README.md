@@ -1,5 +1,5 @@
 # gradualmap
-A hash map from byte strings to integers that never stops to resize. When it grows or shrinks it keeps two arrays for a while, and each call moves about eight keys across. You can walk its keys a few at a time with a bookmark, and change it in between.
+A hash map from byte strings to integers that never stops to resize. When it grows or shrinks it keeps two arrays for a while, and each call moves about eight keys across. You can walk its keys a few at a time with a bookmark, and change it in between. A snapshot lets you read it that way as it stood at one moment.
 
 Add it to a project with `stet add PATH/TO/THIS/FOLDER local/gradualmap`.
 
@@ -31,7 +31,11 @@ fn main() {
 | `remove(key)` | Removes a key, and returns its value. |
 | `start_scan()` | Returns an eight-byte bookmark. You can have any number of them, and drop one at any time. |
 | `scan(edit bookmark, limit, visit)` | Visits up to `limit` more keys. If `visit` fails, the bookmark stays at that key. |
-| `most_work` | The most steps that one call has taken. A step is an array slot read or written, or a key scanned. Slots are read eight at a time, so it starts at 8. |
+| `start_snapshot()` | Starts a snapshot of the map as it is now. It fails with `SnapshotOpen` if there's one already. |
+| `read_snapshot(limit, visit)` | Visits the snapshot's next `limit` keys, or all that remain. If `visit` fails, that key is still owed. |
+| `keys_owed()` | The number of keys that the snapshot has yet to hand over. At 0 it's closed. |
+| `abandon_snapshot()` | Gives up the open snapshot, if there is one. |
+| `most_work` | The most steps that one call has taken. A step is an array slot read or written, a key handed over or copied, or a page of a snapshot freed. Slots are read eight at a time, so it starts at 8. |
 | `size()`, `capacity()`, `is_resizing()` | The number of keys, the number that fill the newest array, and whether there's an old one. |
 
 A scan visits every key that's in the map from its start to its finish, with the value that it has when it's visited. A key that's added or removed meanwhile may or may not be visited. **A key can come twice** if you remove one that the scan hasn't passed yet, which includes one that `visit` has just failed at. Removing keys whose visits succeeded is safe from that.
@@ -39,6 +43,46 @@ A scan visits every key that's in the map from its start to its finish, with the
 If strangers choose your keys, pass a random seed. Anyone can make keys that collide under the default one. The answers stay right, but 40,000 such keys took 7 s to put, and a resize moves them all in one call. The hash isn't cryptographic, so a seed makes that harder and not impossible.
 
 demo/main.stet is a game that sweeps out expired sparks a little in each frame. Run it with `stet build demo/main.stet -o tmp/demo && tmp/demo`.
+
+## An autosave
+A scan mixes many moments, so gold that changes hands during one can be saved twice, or not at all. A snapshot hands over just the keys that the map had when it started, each once and in any order, with the values that they had then. Lookups and scans still see the current map.
+
+```stet
+import local/gradualmap { GradualMap }
+
+fn main() {
+  var purses = GradualMap.new()
+  for player in 0..10_000 { purses.put("player {player}", 100) }
+
+  var save = List<(List<u8>, Int)>()
+  purses.start_snapshot()
+  while purses.keys_owed() > 0 {
+    // Each pass is a frame, and the game goes on.
+    purses.put("player 7", 200)
+    purses.remove("player 8")
+    purses.read_snapshot(1000, (name, gold) => save.push((copy name, gold)))
+  }
+
+  // This prints "Saved 10000 purses, with 1000000 gold."
+  Console.print("Saved {save.size} purses, with {save.sum(purse => purse.1)} gold.")
+}
+```
+
+These costs are for a million keys of 15 bytes. Each frame makes 380 puts and 20 removals at drawn keys, and then reads 1,000 keys. To repeat them, run `stet build bench/autosave.stet -o tmp/autosave && tmp/autosave 1000000 save`, and then with `play` or `rewrite` in place of `save`.
+
+| | No snapshot (`play`) | Autosave (`save`) | Every key changed first (`rewrite`) |
+|-|-:|-:|-:|
+| Starting | | about 8 µs | about 8 µs |
+| A frame's changes, mean | 60 µs | 110 µs | 85 µs |
+| A frame's changes, slowest | 0.2 ms | 0.6 ms | 0.2 ms |
+| Reading 1,000 keys, mean | | 21 µs | 9 µs |
+| Reading 1,000 keys, slowest | | 80 µs | 30 µs |
+| `most_work` | 304 | 2,128 | 2,128 |
+| The program's peak memory | 50 MB | 61 MB | 88 MB |
+
+In the last column, the million puts that come first take 230 ns each, and the slowest takes 0.6 ms. With a hundred million keys, starting takes no longer, and the slowest of those puts takes about 1 ms.
+
+A snapshot copies a key the first time that it's changed or moved while it's owed. A copy takes 32 bytes, and a long key's cell or beginning as well. Finding the copies takes up to about 4 bytes for each key in the map, and if the map doesn't change, a snapshot takes under 1.5 KB in all. Once it's finished or abandoned, each call that can edit the map frees two pages of it, which takes about 0.2 ms at most. A map that takes no snapshots is as fast as it was without them, and 40 bytes larger (416 in place of 376, beside what it allocates).
 
 ## Speed
 These are for ten million keys of 15 bytes, on one core of a Xeon server. To repeat them, run `stet build bench/main.stet -o tmp/bench && tmp/bench 10000000`.
@@ -57,29 +101,35 @@ A key of up to 23 bytes takes 48 to 64 bytes in all as the map grows, and up to 
 
 Some pauses remain:
 - The allocator hands freed memory back to the system in batches. While 150 million keys (9 GB) were removed, seven calls took over 1.5 ms, and the slowest took 19 ms.
-- Copying or dropping a whole map is done all at once.
+- Copying or dropping a whole map is done all at once, along with anything that its snapshots still hold.
 
 ## How it works
 The entries are in one list with no gaps, and a scan goes down that list, so a resize doesn't concern it (parts/entries.stet). A long key is split into its end and a beginning that it shares (parts/prefixes.stet), or else kept in a cell of its own (parts/long_keys.stet). The arrays hold each key's hash and its entry's position, and are searched by linear probing, a cache line of eight slots at a time (parts/slots.stet). Those groups are kept in order of hash, so a resize is a boundary that rises through the hashes, and each key belongs to just one array (parts/index.stet). Memory comes and goes in pages, so no array is allocated, cleared or freed in one piece (parts/paged.stet).
+
+A snapshot goes down the list of entries too, and takes a copy of one just before the map first changes it (parts/snapshot.stet). It finds its copies by an array that only takes memory where it's used (parts/sparse.stet).
 
 ## What's proved, and what's tested
 Proved, for any keys and any order of calls that return:
 - A key has one current value, whichever array holds it and whatever the hashes. `get`, `peek`, `put` and `remove` return the value that was put last, or none if the key was removed or never put. No call changes another key's value. `size()` goes up or down by one as a key comes or goes.
 - A scan misses no key. Every key starts out ahead of the bookmark, and while it stays in the map, it only gets behind it by being visited. None is ahead once the bookmark is done. A scan only visits keys that are in the map, with their current values.
-- A resize always ends before `size()` reaches `capacity()`, and `size()` is never more than `capacity()`. It ends within an eighth as many calls of `put`, `get`, `remove` or `scan` as there were keys when it began.
+- A snapshot gives the map as it stood. It starts out owing just the map's keys, with their values, and no call changes that but reading or abandoning it. An installment hands over only what's owed, and no key twice. A key is owed until its visit succeeds, and no longer. None is owed once `keys_owed()` is 0.
+- An installment that succeeds hands over exactly `limit` keys, or all that remain. It fails just when a visit does. Starting is refused just when keys are owed, and they then stay owed. Abandoning leaves none owed.
+- Starting, reading or abandoning a snapshot changes no key's current value, and puts no key behind a bookmark. What's said above of the map and its scans holds while one is open.
+- A resize always ends before `size()` reaches `capacity()`, and `size()` is never more than `capacity()`. It ends within an eighth as many calls that can edit the map as there were keys when it began.
 - A call sets out to move at most 64 slots of the old array, however large the map is. It goes further to keep equal hashes together, or to finish the array. That it seldom goes far is only tested.
 - The old array holds no key when it's dropped, and there are never three arrays.
 - A scan ends, however many keys are added. It starts with `size()` entries to pass, and each installment that succeeds passes `limit` of them, or all that remain, and then the bookmark is done. One that fails doesn't set the scan back, or end it.
 - `put` only fails when there are 2^31 keys, and then changes nothing. No test gets that far.
 - `most_work` never falls.
 
-The proofs of `scan` cover the closures that this package's own code passes, including one in proved.stet that may fail at any key. They stop at `hand_over`, the one-line function that calls `visit`. Most lemmas are in proofs/ and parts/proofs/.
+The proofs of `scan` and `read_snapshot` cover the closures that this package's own code passes, including those in proved.stet that may fail at any key. They stop at `hand_over`, the one-line function that calls `visit`. Most lemmas are in proofs/ and parts/proofs/.
 
 Only tested:
-- Calls do return, and don't panic or loop forever. The map is compared with the standard Map, on keys of many sizes and shapes, and each part with a plain list, even with hashes that all collide.
+- Calls do return, and don't panic or loop forever. The map is compared with the standard Map, and a snapshot with a whole copy, on keys of many sizes and shapes, and each part with a plain list, even with hashes that all collide.
 - A scan repeats a key only as described above.
 - `most_work` covers the groups that each call had to search or change, and the longest search that a `peek` could make. In the test that grows a map to three million keys and shrinks it again, it stays within 300. That's no bound: other keys and seeds have reached 328, and a scan's own keys add to it.
-- With keys of ordinary size, a call allocates at most a page of slots (64 KB), one of entries (512 KB), and one of cells (256 KB) or a larger table of beginnings. As the map shrinks, it's only the page of slots. That's tested to 160,000 keys. The call that starts a resize also reserves a list of pages, at 3 KB for a million slots.
+- With keys of ordinary size and no snapshot open, a call allocates at most a page of slots (64 KB), one of entries (512 KB), and one of cells (256 KB) or a larger table of beginnings. As the map shrinks, it's only the page of slots. That's tested to 160,000 keys. The call that starts a resize also reserves a list of pages, at 3 KB for a million slots.
+- A snapshot's work and memory. Its keys and copies count toward `most_work`, and changing a key again allocates nothing for it. While 100,000 keys are copied, no call allocates over 1.4 MB. A closed snapshot is freed two pages a call, and a hundred abandoned ones take about as much memory as ten.
 - Another seed spreads out keys that were made to collide.
 
 Many indexes and sums are checked as the code runs, and aren't proved. A bug there would panic.
