@@ -19,6 +19,8 @@ None.
 8. A snapshot never changes a key's current value, or makes a scan miss a key.
 9. No call makes me wait for all that a snapshot has kept to be copied, cleared or freed. This and
    rule 5 include starting, finishing and abandoning one.
+10. A key that I cleared stays gone from the map until I put it again.
+11. A key that I put after clearing has the value that I put last.
 
 ## Other rules
 - A scan may repeat a key, but only if a key that it hadn't passed yet was removed between two
@@ -37,8 +39,9 @@ None.
   only read the map, such as `peek`, don't count.
 - Shared beginnings are kept in the order that they come, and each until its last key goes. Their
   table doesn't shrink, and takes under 400 KB.
-- A map that's been emptied keeps a page of entries (up to 512 KB), and a page of cells (up to
-  256 KB) for each size of cell that it has used.
+- A map that's been emptied by `remove` keeps a page of entries (up to 512 KB), and a page of cells
+  (up to 256 KB) for each size of cell that it has used. Clearing gives those back, along with the
+  table of shared beginnings, even if the map is empty.
 - A scan's order is unspecified. A `limit` of 0 visits nothing.
 - A bookmark is only good for the map that it came from. Nothing checks that.
 - A scan whose closure fails counts the whole installment as work, and a `put` that's refused counts
@@ -47,3 +50,11 @@ None.
 - Starting, reading and abandoning a snapshot each do a share of a resize, even if the start is
   refused or there's none open.
 - A closed snapshot's memory is freed by the later calls that can edit the map, including `get`.
+- Clearing is bound by rule 5, so the cleared keys' memory is freed the same way, a few pages a
+  call. Levels never pile up, however short they are.
+- Clearing is bound by rule 7, so an open snapshot stays open, and still hands over the keys that it
+  owes. It keeps the memory of the first level that's cleared under it until it's closed.
+- Clearing's work is the 16 slots of the new array, and a step for each piece of memory that it
+  frees. The keys that it removes don't count.
+- A scan that was under way at a clearing may visit keys that were put afterward, even one that it
+  had visited before.
