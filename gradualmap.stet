@@ -15,9 +15,10 @@ import ./parts/group { Hash, Slot, group_size }
 import ./parts/hash { Hasher }
 import ./parts/index { Index, max_size }
 import ./parts/keys { ShortKey, max_four_block_size, max_short_size }
+import ./parts/leftovers { Leftovers }
 import ./parts/position { Position }
 import ./parts/slots { Probe }
-import ./parts/snapshot { Leftovers, Snapshot }
+import ./parts/snapshot { Snapshot }
 
 part proofs/gradualmap
 

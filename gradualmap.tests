@@ -1,7 +1,7 @@
 import random
 import sim
 import ./parts/index { groups_searched, snapshot_of }
-import ./parts/snapshot { pieces_left }
+import ./parts/leftovers { pieces_left }
 
 test "a key has the value that was put last, until it's removed" {
   var map = GradualMap.new()

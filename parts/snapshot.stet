@@ -87,34 +87,5 @@ pub inline fn Snapshot.read<E>(
   }
 }
 
-// Snapshots that were finished or abandoned, and whose memory is being given back.
-pub type Leftovers { snapshots: List<Box<Snapshot>> }
-
-// A call copies at most two keys, and a large one takes a page. Freeing has to keep up with that.
-const pieces_per_call = 2
-
-pub fn Leftovers.new() -> Leftovers { Leftovers { snapshots: [] } }
-
-pub inline fn Leftovers.is_empty(self) -> Bool { @snapshots.is_empty() }
-
-// Closes the open snapshot, if there is one.
-pub fn Leftovers.take_from(edit self, edit open: Box<Snapshot>?) {
-  if open.take() is some(closed) { @snapshots.push(closed) }
-}
-
-// Does one call's share of freeing, and returns the number of pieces that it freed. A piece is a
-// page, or what's left of a snapshot that has no more pages.
-pub fn Leftovers.free_some(edit self) -> Int {
-  require not @is_empty()
-
-  for count in 1..=pieces_per_call {
-    edit last = @snapshots[@snapshots.size - 1]
-    if not (last.copies.free_page() or last.copy_numbers.free_page()) { _ = @snapshots.pop() }
-    if @is_empty() {
-      @snapshots = []
-      return count
-    }
-  }
-
-  pieces_per_call
-}
+// Frees a page, or returns false if there's none. The snapshot is good for nothing else afterward.
+pub fn Snapshot.free_page(edit self) -> Bool { @copies.free_page() or @copy_numbers.free_page() }

@@ -1,12 +1,8 @@
 import ./entries { pages_of_entries }
 import ./sparse { pages_of_array }
 
-fn pieces_of(snapshot: Snapshot) -> Int {
-  pages_of_entries(snapshot.copies) + pages_of_array(snapshot.copy_numbers) + 1
-}
-
-pub fn pieces_left(leftovers: Leftovers) -> Int {
-  leftovers.snapshots.sum(closed => pieces_of(closed.value))
+pub fn pages_of_snapshot(snapshot: Snapshot) -> Int {
+  pages_of_entries(snapshot.copies) + pages_of_array(snapshot.copy_numbers)
 }
 
 test "an entry is copied once, and only while it's owed" {
