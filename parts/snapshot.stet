@@ -3,6 +3,8 @@
 // A snapshot goes down the entries' numbers, from the last to the first. Before the map first
 // changes the entry at a number that's still owed, the snapshot takes a copy. So each number has
 // either a copy or the entry that it began with, and reading never has to skip one.
+//
+// If the map is cleared, the snapshot inherits its entries whole, and has no more need of the map.
 import ./entries { Entries, Item, hand_over, has_no_key_twice }
 import ./hash { Hasher }
 import ./sparse { Count, Sparse }
@@ -14,6 +16,7 @@ pub type Snapshot {
   pub readonly owed: Size,
   copies: Entries,
   copy_numbers: Sparse,
+  inherited: Box<Entries>? = none,
   // The entries that it began with.
   pub readonly items: ProofOnly<List<Item>>,
 }
@@ -33,15 +36,27 @@ pub fn Snapshot.new(entries: Entries, edit work: Int) -> Snapshot {
   }
 }
 
+// Whether it reads the map's entries, and so has to hear of each change to them.
+pub inline fn Snapshot.follows_map(self) -> Bool { @inherited is none }
+
+// Takes the entries of a map that's being cleared.
+pub fn Snapshot.inherit(edit self, take entries: Entries) {
+  proved require @follows_map()
+
+  @inherited = Box.of(entries)
+}
+
 // Copies an entry that's about to be changed, moved or removed, if it's owed and has no copy yet.
 // Returns the work that it did.
 pub fn Snapshot.keep(edit self, entries: Entries, number: Size, hasher: Hasher) -> Int {
   proved require @is_valid() and entries.is_valid() and @is_in_step_with(entries.items)
   claim @is_valid() and @owed == old @owed and @items == old @items
+  claim @follows_map() == (old self).follows_map()
   claim every other in 0..@owed {
-    @has_copy(other) == (other == number or (old self).has_copy(other))
+    @has_copy(other) == ((other == number and @follows_map()) or (old self).has_copy(other))
   }
 
+  if not @follows_map() { return 0 }
   var work = 0
   if number >= @owed or @copy_numbers.get(number, edit work) is not none { return work }
   @copy_numbers.set(number, u32(@copies.size()), edit work)
@@ -78,6 +93,8 @@ pub inline fn Snapshot.read<E>(
     if @copy_numbers.get(@owed - 1, edit work) is some(copy_number) {
       prove @is_original(@owed - 1, @copies.items, copy_number)
       @copies.visit(copy_number, visit)
+    } else if @inherited is some(inherited) {
+      inherited.visit(@owed - 1, visit)
     } else {
       prove @is_original(@owed - 1, entries.items, @owed - 1)
       entries.visit(@owed - 1, visit)
@@ -88,4 +105,7 @@ pub inline fn Snapshot.read<E>(
 }
 
 // Frees a page, or returns false if there's none. The snapshot is good for nothing else afterward.
-pub fn Snapshot.free_page(edit self) -> Bool { @copies.free_page() or @copy_numbers.free_page() }
+pub fn Snapshot.free_page(edit self) -> Bool {
+  if edit @inherited is some(inherited) and inherited.free_page() { return true }
+  @copies.free_page() or @copy_numbers.free_page()
+}
