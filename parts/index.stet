@@ -5,7 +5,7 @@
 // and a search only looks in one.
 import ./group { Hash, Slot }
 import ./position { Position }
-import ./slots { Bits, Probe, Slots, max_bits, min_bits }
+import ./slots { Bits, Groups, Probe, Slots, max_bits, min_bits }
 
 // A resize passes `pace` groups of the old array in each call.
 type Resize { source: Slots, boundary: Int, pace: Size }
@@ -54,6 +54,14 @@ pub fn Index.new() -> Index {
 pub fn Index.capacity(self) -> Size { capacity_of(@newest.bits) }
 
 pub fn Index.is_resizing(self) -> Bool { @resize is not none }
+
+// Gives up the memory of its one or two arrays.
+pub fn Index.into_arrays(take self) -> List<Groups> {
+  Index { newest, resize, .. } = take self
+  var arrays: List<Groups> = [newest.into_groups()]
+  if take resize is some(Resize { source, .. }) { arrays.push(source.into_groups()) }
+  arrays
+}
 
 inline fn Index.array_for(self, hash: Hash) -> edit Slots {
   if edit @resize is some(resize) and hash >= resize.boundary { resize.source } else { @newest }

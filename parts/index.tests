@@ -71,6 +71,16 @@ fn Index.add(edit self, hash: u32) {
   @insert(Slot { hash, position: Position(@size) }, probe, edit work)
 }
 
+pub fn filled_index(size: Size) -> Index {
+  var index = Index.new(), work = 0
+  for n in 0..size {
+    index.add((u32(n) *% 0x9e37_79b9) | 1)
+    index.advance(edit work)
+  }
+
+  index
+}
+
 fn Trial.insert(edit self) {
   hash = @next_hash()
   @index.add(hash)

@@ -30,14 +30,11 @@ pub const max_bits = 32
 // The group and the slot where a search ended. If it found nothing, the key belongs in that group.
 pub data Probe { at: Size, lane: Lane, position: Position? }
 
+pub type Groups = Paged<Group, page_bits>
+
 // Groups past the end of `groups` count as empty. Those before `front` have moved to another array.
 // A home has 2^shift hashes.
-pub type Slots {
-  groups: Paged<Group, page_bits>,
-  pub readonly bits: Bits,
-  shift: Shift,
-  front: Size = 0,
-}
+pub type Slots { groups: Groups, pub readonly bits: Bits, shift: Shift, front: Size = 0 }
   claim @shift == 35 - @bits and @groups.passed <= @front <= @groups.size
 
 fn home_count(bits: Bits) -> Size { (1 << bits) / group_size }
@@ -56,6 +53,9 @@ pub fn Slots.unfilled(bits: Bits) -> Slots {
 
   Slots { groups: Paged.new(home_count(bits)), bits, shift: 35 - bits }
 }
+
+// Gives up the array's memory, so that it can be freed a page at a time.
+pub fn Slots.into_groups(take self) -> Groups { take @groups }
 
 inline fn Slots.home(self, hash: u32) -> Size { max(Int(hash) >> @shift, @front) }
 
