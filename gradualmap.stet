@@ -13,7 +13,7 @@ import ./parts/entries {
 }
 import ./parts/group { Hash, Slot, group_size }
 import ./parts/hash { Hasher }
-import ./parts/index { Index, max_size }
+import ./parts/index { Index, max_size, new_slot_count }
 import ./parts/keys { ShortKey, max_four_block_size, max_short_size }
 import ./parts/leftovers { Leftovers }
 import ./parts/position { Position }
@@ -50,8 +50,8 @@ pub type GradualMap {
   claim every pub method except [start_snapshot, read_snapshot, abandon_snapshot] {
     @owes_the_same_as(old self)
   }
-  claim every pub method except [put, remove] {
-    // Only those two change the map that lookups and scans see.
+  claim every pub method except [put, remove, clear] {
+    // Only those three change the map that lookups and scans see.
     @size() == (old self).size()
       and every any_key: List<u8> { @value_of(any_key) == (old self).value_of(any_key) }
   }
@@ -146,7 +146,7 @@ pub fn GradualMap.capacity(self) -> Size { @index.capacity() }
 pub fn GradualMap.is_resizing(self) -> Bool { @index.is_resizing() }
 
 // Returns a key's value. It edits the map because it does its share of a resize, and of freeing a
-// closed snapshot.
+// closed snapshot or cleared keys.
 pub inline fn GradualMap.get(edit self, key: [u8]) -> Int? {
   claim result == @value_of(key)
   claim every other: List<u8> { @value_of(other) == (old self).value_of(other) }
@@ -270,6 +270,29 @@ simd fn GradualMap.keep_for_removal(edit self, key: [u8]) -> Int {
   }
 
   work
+}
+
+// Removes every key, and returns how many there were. It's quick however many that is, since later
+// calls free their memory. An open snapshot still hands over the keys that it owes.
+pub fn GradualMap.clear(edit self) -> ignorable Size {
+  claim result == (old self).size() and @size() == 0
+  claim every key: List<u8> { @value_of(key) is none }
+  claim @capacity() == 8 and not @is_resizing() and @is_on_schedule()
+  claim @hasher == old @hasher
+
+  count = @size()
+  @leftovers.add_index(replace(edit @index, Index.new()))
+  entries = replace(edit @entries, Entries.new())
+  if edit @snapshot is some(open) and open.follows_map() {
+    open.inherit(entries)
+  } else {
+    @leftovers.add_entries(entries)
+  }
+
+  // Even an empty map leaves three pieces, so this frees a second share. With only the usual one, a
+  // run of very short levels would pile up.
+  @end_call(new_slot_count + @leftovers.free_some())
+  count
 }
 
 // A scan's place in a map. It's eight bytes, and the map doesn't know of it, so it can be copied or

@@ -83,6 +83,20 @@ test "keys that were chosen to collide under one seed are spread out by another"
   expect safe.most_work < 300
 }
 
+test "a cleared map keeps its seed" {
+  hasher = Hasher.new(0)
+  crowd = List.filled_by(100_000, n => "{n}").filter(key => hasher.hash(key) < 1 << 24)
+  var cleared = GradualMap.new(1), fresh = GradualMap.new(1)
+  cleared.put("a", 1)
+  cleared.clear()
+  for key in crowd {
+    cleared.put(key, 0)
+    fresh.put(key, 0)
+  }
+
+  expect cleared.most_work == fresh.most_work < 300 < crowd.size
+}
+
 // One key in four is too long to be kept in its entry, and half of those need a cell.
 fn key_for(n: Int) -> Text {
   if n % 8 == 0 {

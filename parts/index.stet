@@ -45,6 +45,9 @@ fn pace_for(group_count: Size, size: Size) -> Size {
   max(group_count.ceil_div(max(size / 8, 1)), 1)
 }
 
+// The slots that `Index.new` writes.
+pub const new_slot_count = 1 << min_bits
+
 pub fn Index.new() -> Index {
   claim every slot: Slot { result.copies(slot) == 0 }
 
