@@ -22,6 +22,17 @@ fn Plain.scan(edit self, limit: Size) -> List<(List<u8>, Int)> {
   @map.entry_list()[@remaining..start].reversed().map(entry => (entry.key, entry.value))
 }
 
+// Removes each key in turn, as a user would have to without `clear`.
+fn Plain.clear(edit self) -> Size {
+  keys = @map.keys()
+  for key in keys {
+    @map.swap_remove(key)
+    @resize()
+  }
+
+  keys.size
+}
+
 type Shape = game | many_folders | any_size | nearly_equal
 
 fn key_for(shape: Shape, n: Size) -> List<u8> {
@@ -71,8 +82,9 @@ fn compare_snapshots(edit map: GradualMap, edit plain: Plain, edit rng: random.R
   }
 }
 
-// Grows both maps, mixes the calls, and shrinks them again.
-fn compare_lives(shape: Shape, key_count: Size, seed: u64, takes_snapshots: Bool) {
+// Grows both maps, mixes the calls, and shrinks them again. They're cleared about `clearings`
+// times.
+fn compare_lives(shape: Shape, key_count: Size, seed: u64, takes_snapshots: Bool, clearings: Size) {
   var map = GradualMap.new(seed), plain = Plain {}, rng = random.new(key_count)
   var bookmark = map.start_scan()
   for call in 0..4 * key_count {
@@ -90,6 +102,10 @@ fn compare_lives(shape: Shape, key_count: Size, seed: u64, takes_snapshots: Bool
     }
 
     plain.resize()
+    if clearings > 0 and rng.below(4 * key_count) < clearings {
+      expect map.clear() == plain.clear()
+    }
+
     expect map.size() == plain.map.size and map.capacity() == plain.capacity
     if takes_snapshots and rng.below(2) == 0 { compare_snapshots(edit map, edit plain, edit rng) }
     expect map.keys_owed() == plain.owed.size
@@ -110,9 +126,24 @@ fn compare_lives(shape: Shape, key_count: Size, seed: u64, takes_snapshots: Bool
 }
 
 test "a small map gives the plain version's answers" (shape: Shape, key_count: u8, seed: u64) {
-  for takes_snapshots in [false, true] { compare_lives(shape, key_count, seed, takes_snapshots) }
+  for takes_snapshots in [false, true] { compare_lives(shape, key_count, seed, takes_snapshots, 0) }
 }
 
 test "a large map gives the plain version's answers" {
-  compare_lives(each(Shape.all), 10_000, 0, each(false, true))
+  compare_lives(each(Shape.all), 10_000, 0, each(false, true), 0)
+}
+
+test "a small map that's cleared gives the plain version's answers" (
+  shape: Shape,
+  key_count: u8,
+  seed: u64,
+  takes_snapshots: Bool,
+) {
+  for clearings in [4, 40] {
+    compare_lives(shape, key_count, seed, takes_snapshots, clearings)
+  }
+}
+
+test "a large map that's cleared gives the plain version's answers" {
+  compare_lives(each(Shape.all), 10_000, 0, true, 8)
 }

@@ -40,7 +40,7 @@ test "a scan of a map that's left alone visits each key once, even during a resi
 // A scan, beside what it has promised.
 type Walk { bookmark: Bookmark, owed: Set<Int>, seen: Set<Int> = Set(), may_repeat: Bool = false }
 
-type Step = put_run(u8, u8) | remove_run(u8, u8) | start | go_on(u8)
+type Step = put_run(u8, u8) | remove_run(u8, u8) | clear | start | go_on(u8)
 type Steps = List<Step> where it.size <= 30
 
 fn Walk.go_on(edit self, edit map: GradualMap, present: Set<Int>, limit: Size) {
@@ -73,6 +73,15 @@ test "scans that overlap each visit every key that stayed from start to finish" 
           if not walk.seen.has(n) { walk.may_repeat = true }
           walk.seen.swap_remove(n)
         }
+      }
+      :clear => {
+        map.clear()
+        for edit walk in walks {
+          if not walk.seen.has_all(present) { walk.may_repeat = true }
+          (walk.owed, walk.seen) = (Set(), Set())
+        }
+
+        present = Set()
       }
       :start => walks.push(Walk { bookmark: map.start_scan(), owed: present })
       :go_on(limit) => for edit walk in walks { walk.go_on(edit map, present, limit / 4) }

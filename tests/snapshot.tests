@@ -116,6 +116,54 @@ test "a snapshot outlasts the map growing a hundredfold and being emptied" {
   expect saved.sum(pair => pair.1) == 499_500
 }
 
+test "a snapshot outlasts clearings, and none of their keys comes back to the map" {
+  pairs: Pairs = List.filled_by(99, n => (n.zero_pad([8, 40, 70][n % 3]), n))
+  var map = map_of(pairs)
+  map.start_snapshot()
+  var saved = next_pairs(edit map, 9)
+  for (key, _) in pairs[..10] { map.put(key, -1) }
+  for (key, _) in pairs[10..20] { map.remove(key) }
+  expect map.clear() == 89 and map.keys_owed() == 90
+  expect map.start_snapshot() fails SnapshotOpen {}
+
+  for level in 1..=3 {
+    saved.append(next_pairs(edit map, 30))
+    for (key, _) in reverse pairs { expect map.put(key, -level) is none }
+    for (key, _) in pairs[..9] { expect map.remove(key) == -level }
+    expect map.clear() == 90
+  }
+
+  expect map.keys_owed() == 0 and saved.sorted() == pairs.sorted()
+  expect map.size() == 0 and pairs.all(pair => map.peek(pair.0) is none)
+}
+
+test "a snapshot that starts after a clearing has only the new keys" {
+  was_open = each(false, true)
+  var map = map_of(numbered(10))
+  if was_open { map.start_snapshot() }
+  map.clear()
+  map.abandon_snapshot()
+  map.put("k3", -1)
+  map.start_snapshot()
+  map.put("k3", -2)
+  expect next_pairs(edit map, 10) is [("k3", -1)]
+}
+
+test "a snapshot copies nothing at a clearing, or after one" {
+  pairs = numbered(50_000)
+  var map = map_of(pairs)
+  map.start_snapshot()
+  expect sim.bytes_allocated(() => { map.clear() }) < 1500
+  map.put("k0", 0)
+  expect sim.bytes_allocated(() => {
+    map.put("k0", 1)
+    map.remove("k0")
+    while map.keys_owed() > 1 {
+      map.read_snapshot(1, (_, _) => {})
+    }
+  }) == 0
+}
+
 test "a scan beside a snapshot sees the current values" {
   pairs: Pairs = List.filled_by(1000, n => ("k{n}", 1))
   var map = map_of(pairs), scanned = List<Text>(), saved: Pairs = []
