@@ -1,5 +1,6 @@
 import random
 import sim
+import ./parts/entries { pages_of_entries }
 import ./parts/index { groups_searched, snapshot_of }
 import ./parts/leftovers { pieces_left }
 
@@ -329,6 +330,11 @@ test "each later call frees two pieces of a closed snapshot, and counts them as 
   }) < 1000
 
   expect pieces_left(map.leftovers) > 15
+  free_leftovers(edit map, call)
+}
+
+// Repeats a call until nothing is left to free, and checks how much each one frees.
+fn free_leftovers(edit map: GradualMap, call: LaterCall) {
   var bookmark = map.start_scan()
   while not map.leftovers.is_empty() {
     before = pieces_left(map.leftovers)
@@ -380,4 +386,65 @@ test "a change's work includes the copies that it makes for a snapshot" {
   // A removal searches once more, for the snapshot, and copies two entries.
   map.remove(key_for(0))
   expect map.most_work == 2 * (8 + 8) + 8 + 2 * 3
+}
+
+// Each of these keys takes a page of its own.
+fn map_of_large_keys(size: Size) -> GradualMap {
+  var map = GradualMap.new()
+  for n in 0..size { map.put(n.zero_pad(140_000), n) }
+  map
+}
+
+test "clearing frees four pieces, and each later call two" {
+  var map = map_of_large_keys(20)
+  expect pages_of_entries(map.entries) == 21 and not map.is_resizing()
+  expect sim.bytes_allocated(() => { map.clear() }) < 1500
+
+  // Beside those pages, there were one of slots and two leftovers.
+  expect pieces_left(map.leftovers) == 21 + 3 - 4
+  free_leftovers(edit map, each(LaterCall.all))
+}
+
+test "the entries that a snapshot inherited are freed two pieces a call, once it's closed" {
+  var map = map_of_large_keys(20)
+  map.start_snapshot()
+  map.clear()
+  expect map.leftovers.is_empty()
+  if each(false, true) {
+    map.read_snapshot(20, (_, _) => {})
+  } else {
+    map.abandon_snapshot()
+  }
+
+  // Beside the 21 pages, there were one of links and the snapshot itself.
+  expect pieces_left(map.leftovers) == 21 + 2 - 2
+  free_leftovers(edit map, :get)
+}
+
+test "clearing an emptied map gives back the pages that it kept" {
+  var map = map_of(100)
+  for n in 0..100 { map.remove(key_for(n)) }
+  expect pages_of_entries(map.entries) > 0
+  expect map.clear() == 0 and pages_of_entries(map.entries) == 0
+}
+
+test "a large level's memory is given back, however short the levels after it are" {
+  (size, takes_snapshots) = (each(0, 1, 2, 8), each(false, true))
+  keys = List.filled_by(size, n => n.zero_pad(140_000))
+  var map = map_of_large_keys(30)
+  map.clear()
+  for _ in 0..30 {
+    before = pieces_left(map.leftovers)
+    for key in keys { map.put(key, 0) }
+    if takes_snapshots {
+      map.start_snapshot()
+      for key in keys { map.put(key, 1) }
+    }
+
+    map.clear()
+    if takes_snapshots { map.abandon_snapshot() }
+
+    // A level itself leaves at most two pages for each key, and seven other pieces.
+    expect pieces_left(map.leftovers) <= max(before - 1, 2 * size + 7)
+  }
 }
