@@ -41,7 +41,10 @@ pub inline fn Snapshot.follows_map(self) -> Bool { @inherited is none }
 
 // Takes the entries of a map that's being cleared.
 pub fn Snapshot.inherit(edit self, take entries: Entries) {
-  proved require @follows_map()
+  proved require @follows_map() and @is_valid()
+  proved require entries.is_valid() and @is_in_step_with(entries.items)
+  claim @is_valid() and @owed == old @owed and @items == old @items
+  claim every live: List<Item> { @is_in_step_with(live) }
 
   @inherited = Box.of(entries)
 }
@@ -52,6 +55,7 @@ pub fn Snapshot.keep(edit self, entries: Entries, number: Size, hasher: Hasher) 
   proved require @is_valid() and entries.is_valid() and @is_in_step_with(entries.items)
   claim @is_valid() and @owed == old @owed and @items == old @items
   claim @follows_map() == (old self).follows_map()
+  claim if not @follows_map() { identical(self, old self) }
   claim every other in 0..@owed {
     @has_copy(other) == ((other == number and @follows_map()) or (old self).has_copy(other))
   }
@@ -94,6 +98,7 @@ pub inline fn Snapshot.read<E>(
       prove @is_original(@owed - 1, @copies.items, copy_number)
       @copies.visit(copy_number, visit)
     } else if @inherited is some(inherited) {
+      prove @is_original(@owed - 1, inherited.items, @owed - 1)
       inherited.visit(@owed - 1, visit)
     } else {
       prove @is_original(@owed - 1, entries.items, @owed - 1)

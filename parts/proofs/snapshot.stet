@@ -1,4 +1,5 @@
-// How the copies and the map's entries together stand for the entries that a snapshot began with.
+// How the copies, with the map's entries or the inherited ones, stand for the entries that a
+// snapshot began with.
 part of snapshot
 
 pub spec fn Snapshot.has_copy(self, number: Int) -> Bool { @copy_numbers.item(number) is not none }
@@ -19,12 +20,18 @@ pub spec fn Snapshot.is_valid(self) -> Bool {
   @copies.is_valid()
     and @copy_numbers.is_valid()
     and @owed <= @items.size == @copy_numbers.size
+    and (if @inherited is some(inherited) { inherited.is_valid() })
     and every number in 0..@items.size {
       if @copy_numbers.item(number) is some(at) { @is_original(number, @copies.items, at) }
     }
 }
 
-// Whether each entry that's owed has been copied, or is still as it was in the map.
+// Whether each entry that's owed has been copied, or is still as it was in `source`.
+spec fn Snapshot.can_read_from(self, source: [Item]) -> Bool {
+  every number in 0..@owed { @has_copy(number) or @is_original(number, source, number) }
+}
+
+// Once a snapshot has inherited its entries, it's in step with the map whatever that holds.
 pub spec fn Snapshot.is_in_step_with(self, live: [Item]) -> Bool {
-  every number in 0..@owed { @has_copy(number) or @is_original(number, live, number) }
+  if @inherited is some(inherited) { @can_read_from(inherited.items) } else { @can_read_from(live) }
 }
