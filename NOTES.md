@@ -31,7 +31,7 @@ None.
   pages, which have about one item for 8,192 slots, or a table of at most 4,096 shared beginnings.
 - A snapshot's work is a step for each key that's copied or handed over, for each slot of its own
   that's read or written, and for each piece of its memory that's freed.
-- A shrinking map frees its memory, and the allocator's pauses are accepted.
+- A map that shrinks or is cleared frees its memory, and the allocator's pauses are accepted.
 - The seed is optional, and defaults to 0.
 - An array is full when it has half as many keys as slots. It then doubles, and it halves when it's
   a quarter full, down to 16 slots.
@@ -51,7 +51,8 @@ None.
   refused or there's none open.
 - A closed snapshot's memory is freed by the later calls that can edit the map, including `get`.
 - Clearing is bound by rule 5, so the cleared keys' memory is freed the same way, a few pages a
-  call. Levels never pile up, however short they are.
+  call. Levels never pile up, however short they are. Rule 4 doesn't count a cleared array that's
+  waiting to be freed.
 - Clearing is bound by rule 7, so an open snapshot stays open, and still hands over the keys that it
   owes. It keeps the memory of the first level that's cleared under it until it's closed.
 - Clearing's work is the 16 slots of the new array, and a step for each piece of memory that it

@@ -29,13 +29,14 @@ fn main() {
 | `get(key)` | Returns a value, or none. It helps with a resize, so it needs a map that can be edited. |
 | `peek(key)` | The same for a read-only map. It doesn't help with a resize, and never reads more than `most_work` already says. |
 | `remove(key)` | Removes a key, and returns its value. |
+| `clear()` | Removes every key, and returns how many there were. The map keeps its seed and `most_work`. |
 | `start_scan()` | Returns an eight-byte bookmark. You can have any number of them, and drop one at any time. |
 | `scan(edit bookmark, limit, visit)` | Visits up to `limit` more keys. If `visit` fails, the bookmark stays at that key. |
 | `start_snapshot()` | Starts a snapshot of the map as it is now. It fails with `SnapshotOpen` if there's one already. |
 | `read_snapshot(limit, visit)` | Visits the snapshot's next `limit` keys, or all that remain. If `visit` fails, that key is still owed. |
 | `keys_owed()` | The number of keys that the snapshot has yet to hand over. At 0 it's closed. |
 | `abandon_snapshot()` | Gives up the open snapshot, if there is one. |
-| `most_work` | The most steps that one call has taken. A step is an array slot read or written, a key handed over or copied, or a page of a snapshot freed. Slots are read eight at a time, so it starts at 8. |
+| `most_work` | The most steps that one call has taken. A step is an array slot read or written, a key handed over or copied, or a page of a snapshot or of cleared keys freed. Slots are read eight at a time, so it starts at 8. |
 | `size()`, `capacity()`, `is_resizing()` | The number of keys, the number that fill the newest array, and whether there's an old one. |
 
 A scan visits every key that's in the map from its start to its finish, with the value that it has when it's visited. A key that's added or removed meanwhile may or may not be visited. **A key can come twice** if you remove one that the scan hasn't passed yet, which includes one that `visit` has just failed at. Removing keys whose visits succeeded is safe from that.
@@ -43,6 +44,13 @@ A scan visits every key that's in the map from its start to its finish, with the
 If strangers choose your keys, pass a random seed. Anyone can make keys that collide under the default one. The answers stay right, but 40,000 such keys took 7 s to put, and a resize moves them all in one call. The hash isn't cryptographic, so a seed makes that harder and not impossible.
 
 demo/main.stet is a game that sweeps out expired sparks a little in each frame. Run it with `stet build demo/main.stet -o tmp/demo && tmp/demo`.
+
+## Clearing between levels
+`clear()` leaves a map with a new one's size and capacity, ready to be filled again. It takes under 0.1 ms even for fifty million keys, because it doesn't free them all at once. It frees up to four pages of their memory, and each later call that can edit the map frees two. So levels don't pile up, but a map that you stop calling keeps the rest until it's dropped.
+
+A scan or a snapshot that's under way goes on as if you had removed each key. So a snapshot still hands over the keys that it owes, and keeps that level's entries in memory until it's closed. Call `abandon_snapshot()` too if you don't want them.
+
+With a million keys of 15 bytes in a level, a program peaks at 50.0 MB in the first level and 50.4 MB by the third. To repeat that, run `stet build bench/levels.stet -o tmp/levels && tmp/levels 1000000`.
 
 ## An autosave
 A scan mixes many moments, so gold that changes hands during one can be saved twice, or not at all. A snapshot hands over just the keys that the map had when it started, each once and in any order, with the values that they had then. Lookups and scans still see the current map.
@@ -100,24 +108,27 @@ bench/game.stet times a game's table of names and paths: one map of two million 
 A key of up to 23 bytes takes 48 to 64 bytes in all as the map grows, and up to 96 before it shrinks. So does a key of up to 64 bytes, if it differs from many others of its size only in its last 21, and not in its first 16. The map keeps one copy of up to 4,096 such beginnings. On top of that, any other key takes its own size plus 17 bytes, rounded up by at most an eighth.
 
 Some pauses remain:
-- The allocator hands freed memory back to the system in batches. While 150 million keys (9 GB) were removed, seven calls took over 1.5 ms, and the slowest took 19 ms.
-- Copying or dropping a whole map is done all at once, along with anything that its snapshots still hold.
+- The allocator hands freed memory back to the system in batches. While 150 million keys (9 GB) were removed, seven calls took over 1.5 ms, and the slowest took 19 ms. The calls after a clearing meet the same batches: the slowest took 11 ms when a level had fifty million keys (2.7 GB).
+- Copying or dropping a whole map is done all at once, along with anything that its snapshots still hold, and any cleared keys that aren't freed yet.
 
 ## How it works
 The entries are in one list with no gaps, and a scan goes down that list, so a resize doesn't concern it (parts/entries.stet). A long key is split into its end and a beginning that it shares (parts/prefixes.stet), or else kept in a cell of its own (parts/long_keys.stet). The arrays hold each key's hash and its entry's position, and are searched by linear probing, a cache line of eight slots at a time (parts/slots.stet). Those groups are kept in order of hash, so a resize is a boundary that rises through the hashes, and each key belongs to just one array (parts/index.stet). Memory comes and goes in pages, so no array is allocated, cleared or freed in one piece (parts/paged.stet).
 
 A snapshot goes down the list of entries too, and takes a copy of one just before the map first changes it (parts/snapshot.stet). It finds its copies by an array that only takes memory where it's used (parts/sparse.stet).
 
+Clearing swaps in new entries and a new array. The old ones join the closed snapshots in a list that's freed a little in each call (parts/leftovers.stet), unless an open snapshot inherits the entries first.
+
 ## What's proved, and what's tested
 Proved, for any keys and any order of calls that return:
-- A key has one current value, whichever array holds it and whatever the hashes. `get`, `peek`, `put` and `remove` return the value that was put last, or none if the key was removed or never put. No call changes another key's value. `size()` goes up or down by one as a key comes or goes.
+- A key has one current value, whichever array holds it and whatever the hashes. `get`, `peek`, `put` and `remove` return the value that was put last, or none if the key was never put, or has been removed or cleared since. A call that's given a key changes no other key's value. `size()` goes up or down by one as a key is added or removed.
+- `clear` returns the size that the map had, and leaves no key with a value. Only putting a key gives it one again. Afterward the size is 0, the capacity is 8, the map isn't resizing, and its seed is the same.
 - A scan misses no key. Every key starts out ahead of the bookmark, and while it stays in the map, it only gets behind it by being visited. None is ahead once the bookmark is done. A scan only visits keys that are in the map, with their current values.
-- A snapshot gives the map as it stood. It starts out owing just the map's keys, with their values, and no call changes that but reading or abandoning it. An installment hands over only what's owed, and no key twice. A key is owed until its visit succeeds, and no longer. None is owed once `keys_owed()` is 0.
+- A snapshot gives the map as it stood. It starts out owing just the map's keys, with their values, and no call changes that but reading or abandoning it, not even `clear`. An installment hands over only what's owed, and no key twice. A key is owed until its visit succeeds, and no longer. None is owed once `keys_owed()` is 0.
 - An installment that succeeds hands over exactly `limit` keys, or all that remain. It fails just when a visit does. Starting is refused just when keys are owed, and they then stay owed. Abandoning leaves none owed.
 - Starting, reading or abandoning a snapshot changes no key's current value, and puts no key behind a bookmark. What's said above of the map and its scans holds while one is open.
 - A resize always ends before `size()` reaches `capacity()`, and `size()` is never more than `capacity()`. It ends within an eighth as many calls that can edit the map as there were keys when it began.
 - A call sets out to move at most 64 slots of the old array, however large the map is. It goes further to keep equal hashes together, or to finish the array. That it seldom goes far is only tested.
-- The old array holds no key when it's dropped, and there are never three arrays.
+- The old array holds no key when a resize drops it, and there are never three arrays in use.
 - A scan ends, however many keys are added. It starts with `size()` entries to pass, and each installment that succeeds passes `limit` of them, or all that remain, and then the bookmark is done. One that fails doesn't set the scan back, or end it.
 - `put` only fails when there are 2^31 keys, and then changes nothing. No test gets that far.
 - `most_work` never falls.
@@ -126,10 +137,11 @@ The proofs of `scan` and `read_snapshot` cover the closures that this package's 
 
 Only tested:
 - Calls do return, and don't panic or loop forever. The map is compared with the standard Map, and a snapshot with a whole copy, on keys of many sizes and shapes, and each part with a plain list, even with hashes that all collide.
-- A scan repeats a key only as described above.
+- A scan repeats a key only as described above. After a clearing, it visits the same keys as if each had been removed.
 - `most_work` covers the groups that each call had to search or change, and the longest search that a `peek` could make. In the test that grows a map to three million keys and shrinks it again, it stays within 300. That's no bound: other keys and seeds have reached 328, and a scan's own keys add to it.
 - With keys of ordinary size and no snapshot open, a call allocates at most a page of slots (64 KB), one of entries (512 KB), and one of cells (256 KB) or a larger table of beginnings. As the map shrinks, it's only the page of slots. That's tested to 160,000 keys. The call that starts a resize also reserves a list of pages, at 3 KB for a million slots.
 - A snapshot's work and memory. Its keys and copies count toward `most_work`, and changing a key again allocates nothing for it. While 100,000 keys are copied, no call allocates over 1.4 MB. A closed snapshot is freed two pages a call, and a hundred abandoned ones take about as much memory as ten.
+- Clearing's work and memory. It counts toward `most_work`, and it frees at most four pages, and each later call two. A thousand levels take about as much memory as ten, and so do a million levels of one key.
 - Another seed spreads out keys that were made to collide.
 
 Many indexes and sums are checked as the code runs, and aren't proved. A bug there would panic.
