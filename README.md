@@ -46,7 +46,7 @@ If strangers choose your keys, pass a random seed. Anyone can make keys that col
 demo/main.stet is a game that sweeps out expired sparks a little in each frame. Run it with `stet build demo/main.stet -o tmp/demo && tmp/demo`.
 
 ## Clearing between levels
-`clear()` leaves a map with a new one's size and capacity, ready to be filled again. It takes under 0.1 ms even for fifty million keys, because it doesn't free them all at once. It frees up to four pages of their memory, and each later call that can edit the map frees two. So levels don't pile up, but a map that you stop calling keeps the rest until it's dropped.
+`clear()` leaves a map with a new one's size and capacity, ready to be filled again. It takes under 0.1 ms even for fifty million keys, because it doesn't free them all at once. It frees up to four pages of their memory, and each later call that can edit the map frees two. So levels don't pile up, but a map that you stop calling keeps the rest until it's dropped. The allocator can still pause one of those later calls (see Speed).
 
 A scan or a snapshot that's under way goes on as if you had removed each key. So a snapshot still hands over the keys that it owes, and keeps that level's entries in memory until it's closed. Call `abandon_snapshot()` too if you don't want them.
 
@@ -108,7 +108,8 @@ bench/game.stet times a game's table of names and paths: one map of two million 
 A key of up to 23 bytes takes 48 to 64 bytes in all as the map grows, and up to 96 before it shrinks. So does a key of up to 64 bytes, if it differs from many others of its size only in its last 21, and not in its first 16. The map keeps one copy of up to 4,096 such beginnings. On top of that, any other key takes its own size plus 17 bytes, rounded up by at most an eighth.
 
 Some pauses remain:
-- The allocator hands freed memory back to the system in batches. While 150 million keys (9 GB) were removed, seven calls took over 1.5 ms, and the slowest took 19 ms. The calls after a clearing meet the same batches: the slowest took 11 ms when a level had fifty million keys (2.7 GB).
+- The allocator hands freed memory back to the system in batches. While 150 million keys (9 GB) were removed, seven calls took over 1.5 ms, and the slowest took 19 ms.
+- After a clearing, one later call may hand back most of the map's memory, and take about as long as dropping the map. That was 11 ms for fifty million keys of 15 bytes (2.7 GB). For ten million keys of 100 bytes (1.8 GB) it was 7 ms, or up to 100 ms with the system's huge pages turned off.
 - Copying or dropping a whole map is done all at once, along with anything that its snapshots still hold, and any cleared keys that aren't freed yet.
 
 ## How it works
@@ -119,29 +120,31 @@ A snapshot goes down the list of entries too, and takes a copy of one just befor
 Clearing swaps in new entries and a new array. The old ones join the closed snapshots in a list that's freed a little in each call (parts/leftovers.stet), unless an open snapshot inherits the entries first.
 
 ## What's proved, and what's tested
+It's proved that keys keep their values, and that scans and snapshots miss none. **That calls are quick, and how much memory they take, is only tested.**
+
 Proved, for any keys and any order of calls that return:
 - A key has one current value, whichever array holds it and whatever the hashes. `get`, `peek`, `put` and `remove` return the value that was put last, or none if the key was never put, or has been removed or cleared since. A call that's given a key changes no other key's value. `size()` goes up or down by one as a key is added or removed.
-- `clear` returns the size that the map had, and leaves no key with a value. Only putting a key gives it one again. Afterward the size is 0, the capacity is 8, the map isn't resizing, and its seed is the same.
-- A scan misses no key. Every key starts out ahead of the bookmark, and while it stays in the map, it only gets behind it by being visited. None is ahead once the bookmark is done. A scan only visits keys that are in the map, with their current values.
-- A snapshot gives the map as it stood. It starts out owing just the map's keys, with their values, and no call changes that but reading or abandoning it, not even `clear`. An installment hands over only what's owed, and no key twice. A key is owed until its visit succeeds, and no longer. None is owed once `keys_owed()` is 0.
-- An installment that succeeds hands over exactly `limit` keys, or all that remain. It fails just when a visit does. Starting is refused just when keys are owed, and they then stay owed. Abandoning leaves none owed.
-- Starting, reading or abandoning a snapshot changes no key's current value, and puts no key behind a bookmark. What's said above of the map and its scans holds while one is open.
-- A resize always ends before `size()` reaches `capacity()`, and `size()` is never more than `capacity()`. It ends within an eighth as many calls that can edit the map as there were keys when it began.
-- A call sets out to move at most 64 slots of the old array, however large the map is. It goes further to keep equal hashes together, or to finish the array. That it seldom goes far is only tested.
-- The old array holds no key when a resize drops it, and there are never three arrays in use.
-- A scan ends, however many keys are added. It starts with `size()` entries to pass, and each installment that succeeds passes `limit` of them, or all that remain, and then the bookmark is done. One that fails doesn't set the scan back, or end it.
 - `put` only fails when there are 2^31 keys, and then changes nothing. No test gets that far.
+- `clear` returns the size that the map had, and removes every key. A key stays gone until it's put again. Afterward the size is 0, the capacity is 8, the map isn't resizing, and its seed is the same.
+- A scan misses no key. By the time its bookmark is done, it has visited every key that was in the map throughout. It only visits keys that are in the map, with their current values.
+- A scan ends, however many keys are added. It starts with `size()` keys to pass, and each call of `scan` that succeeds takes at least `limit` off that count, or finishes the scan. One that fails doesn't set the scan back, or end it.
+- A snapshot gives the map as it stood. It starts out owing just the map's keys, with their values. It hands over only what it owes. A key is owed until its visit succeeds or the snapshot is abandoned, so it only comes again if its visit failed. No other call changes what's owed, not even `clear`. Nothing is owed once `keys_owed()` is 0.
+- A `read_snapshot` that succeeds hands over exactly `limit` keys, or all that remain. It fails just when a visit does. `start_snapshot` is refused just when keys are owed, and they then stay owed.
+- Starting, reading or abandoning a snapshot changes no key's current value, and makes no scan miss a key.
+- A resize always ends before `size()` reaches `capacity()`, and `size()` is never more than `capacity()`. One that begins with n keys ends within n / 8 calls, not counting those that only read the map, such as `peek`.
+- A resize's pace is set at no more than 64 slots a call, however large the map is. That calls keep close to that pace is only tested.
+- The old array holds no key when a resize drops it, and there are never three arrays in use.
 - `most_work` never falls.
 
-The proofs of `scan` and `read_snapshot` cover the closures that this package's own code passes, including those in proved.stet that may fail at any key. They stop at `hand_over`, the one-line function that calls `visit`. Most lemmas are in proofs/ and parts/proofs/.
+`scan` and `read_snapshot` are proved with this package's own `visit` closures, including ones that may fail at any key (proved.stet), and not with yours. A visit there means a call of `hand_over`, the one-line function that calls `visit`. Most lemmas are in proofs/ and parts/proofs/.
 
 Only tested:
 - Calls do return, and don't panic or loop forever. The map is compared with the standard Map, and a snapshot with a whole copy, on keys of many sizes and shapes, and each part with a plain list, even with hashes that all collide.
-- A scan repeats a key only as described above. After a clearing, it visits the same keys as if each had been removed.
-- `most_work` covers the groups that each call had to search or change, and the longest search that a `peek` could make. In the test that grows a map to three million keys and shrinks it again, it stays within 300. That's no bound: other keys and seeds have reached 328, and a scan's own keys add to it.
+- A call of `scan` visits at most `limit` keys, and a scan repeats a key only as described above. After a clearing, it visits the same keys as if each had been removed.
+- `most_work` covers the groups that each call had to search or change, and the longest search that a `peek` could make. In the test that grows a map to three million keys and shrinks it again, it stays within 300. That's no bound: fifty million keys have reached 376, and a scan's own keys add to it.
 - With keys of ordinary size and no snapshot open, a call allocates at most a page of slots (64 KB), one of entries (512 KB), and one of cells (256 KB) or a larger table of beginnings. As the map shrinks, it's only the page of slots. That's tested to 160,000 keys. The call that starts a resize also reserves a list of pages, at 3 KB for a million slots.
 - A snapshot's work and memory. Its keys and copies count toward `most_work`, and changing a key again allocates nothing for it. While 100,000 keys are copied, no call allocates over 1.4 MB. A closed snapshot is freed two pages a call, and a hundred abandoned ones take about as much memory as ten.
-- Clearing's work and memory. It counts toward `most_work`, and it frees at most four pages, and each later call two. A thousand levels take about as much memory as ten, and so do a million levels of one key.
+- Clearing's work and memory. It counts toward `most_work`, and it frees at most four pages, and each later call two. A thousand levels take about as much memory as ten, and so do a million levels of one key. No test covers the allocator's pauses, which are listed under Speed.
 - Another seed spreads out keys that were made to collide.
 
 Many indexes and sums are checked as the code runs, and aren't proved. A bug there would panic.
