@@ -1,0 +1,19 @@
+#!/bin/sh
+# Checks that no call gives back much of a closed snapshot's memory. Each game has a process of its
+# own, since what the allocator does depends on what it has seen before.
+set -eu
+
+if [ ! -r /proc/self/statm ] || [ "$(getconf PAGESIZE)" != 4096 ]; then
+  echo "this reads the resident size from /proc, in pages of 4 KB" > "$SKIP_FILE"
+  exit 0
+fi
+
+stet build test/pauses/main.stet -o tmp/pauses
+
+status=0
+play() { tmp/pauses "$@" || { echo "failed: $*"; status=1; }; }
+
+play abandon 1 3000000 90
+play finish 1 3000000 90
+play abandon 3 500000 990
+exit $status

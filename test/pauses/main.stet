@@ -1,0 +1,80 @@
+// Plays one game, and checks that its memory goes back to the system, a little at a time.
+//
+// Its arguments are the game, the number of rounds, the number of keys, and the x's in each key.
+import ./watched { Watched, megabyte }
+
+type Game = abandon | finish
+
+// Each key is the padding, and then a number that counts up from `first_number`.
+type Keys { count: Size, padding: Text }
+
+const first_number = 1_000_000_000
+
+// The allocator may keep this much of what was freed.
+const most_kept = 150 * megabyte
+
+fn Keys.key(self, n: Int) -> Text { "{@padding}{first_number + n}" }
+
+fn put_all(edit map: Watched, keys: Keys, value: Int, replaced: Int?) {
+  for n in 0..keys.count {
+    if map.put(keys.key(n), value) != replaced { panic("key {n} had the wrong value") }
+  }
+}
+
+fn save_all(edit map: Watched, keys: Keys, value: Int) {
+  var is_saved = List.filled(keys.count, false)
+  map.finish_snapshot((key, saved) => {
+    n = (key.strip_prefix(keys.padding)?.to_int() else panic("that's no key")) - first_number
+    if saved != value or is_saved[n] { panic("key {n} was saved twice, or with the wrong value") }
+    is_saved[n] = true
+  })
+
+  if is_saved.has(false) { panic("a key wasn't saved") }
+}
+
+fn check_memory_returns(edit map: Watched, memory_in_use: Int) {
+  map.make_lookups()
+  kept = map.memory() - memory_in_use
+  if kept >= most_kept {
+    Log.line("{kept / megabyte} MB was kept")
+    panic("the memory wasn't given back")
+  }
+}
+
+fn play_snapshots(edit map: Watched, keys: Keys, round_count: Int, is_finished: Bool) {
+  put_all(edit map, keys, 1, none)
+  memory_in_use = map.memory()
+  for round in 0..round_count {
+    if round > 0 { put_all(edit map, keys, 1, -1) }
+    map.start_snapshot()
+    put_all(edit map, keys, -1, 1)
+    if is_finished { save_all(edit map, keys, 1) } else { map.abandon_snapshot() }
+    check_memory_returns(edit map, memory_in_use)
+  }
+
+  for n in 0..keys.count {
+    if map.get(keys.key(n)) != -1 { panic("key {n} lost its value") }
+  }
+}
+
+fn play(game: Game, round_count: Int, keys: Keys) {
+  var map = Watched.new()
+  match game {
+    :abandon => play_snapshots(edit map, keys, round_count, false)
+    :finish => play_snapshots(edit map, keys, round_count, true)
+  }
+}
+
+fn main() -> u8 {
+  if Env.args() is [name, rounds, count, padding]
+      and Game.from_name(name.utf8_lossy()) is some(game)
+      and rounds.to_int() is some(round_count)
+      and Size.of(count.to_int() else -1) is some(key_count)
+      and Size.of(padding.to_int() else -1) is some(padding_size) {
+    play(game, round_count, Keys { count: key_count, padding: "x".repeat(padding_size) })
+    return 0
+  }
+
+  Log.line("usage: pauses GAME ROUND_COUNT KEY_COUNT PADDING_SIZE")
+  2
+}
