@@ -1,9 +1,10 @@
 // Plays one game, and checks that its memory goes back to the system, a little at a time.
 //
 // Its arguments are the game, the number of rounds, the number of keys, and the x's in each key.
+import unix { Process }
 import ./watched { Watched, megabyte }
 
-type Game = abandon | finish
+type Game = abandon | finish | clear | clear_under_snapshot | refill
 
 // Each key is the padding, and then a number that counts up from `first_number`.
 type Keys { count: Size, padding: Text }
@@ -32,6 +33,10 @@ fn save_all(edit map: Watched, keys: Keys, value: Int) {
   if is_saved.has(false) { panic("a key wasn't saved") }
 }
 
+fn clear_all(edit map: Watched, keys: Keys) {
+  if map.clear() != keys.count { panic("the level had the wrong number of keys") }
+}
+
 fn check_memory_returns(edit map: Watched, memory_in_use: Int) {
   map.make_lookups()
   kept = map.memory() - memory_in_use
@@ -57,11 +62,40 @@ fn play_snapshots(edit map: Watched, keys: Keys, round_count: Int, is_finished: 
   }
 }
 
+fn play_levels(edit map: Watched, keys: Keys, level_count: Int, has_snapshot: Bool) {
+  for level in 1..=level_count {
+    put_all(edit map, keys, level, none)
+    if has_snapshot {
+      map.start_snapshot()
+      put_all(edit map, keys, -1, level)
+    }
+
+    clear_all(edit map, keys)
+    if has_snapshot { save_all(edit map, keys, level) }
+    check_memory_returns(edit map, 0)
+  }
+}
+
+// Each level's puts have to free the one before.
+fn play_without_lookups(edit map: Watched, keys: Keys, level_count: Int) {
+  var early_peak = 0
+  for level in 1..=level_count {
+    put_all(edit map, keys, level, none)
+    clear_all(edit map, keys)
+    :ok(_, _, peak) = Process.resource_usage() else panic("the peak memory is unknown")
+    if level <= 2 { early_peak = peak }
+    if peak > early_peak + early_peak / 50 { panic("the levels are piling up") }
+  }
+}
+
 fn play(game: Game, round_count: Int, keys: Keys) {
   var map = Watched.new()
   match game {
     :abandon => play_snapshots(edit map, keys, round_count, false)
     :finish => play_snapshots(edit map, keys, round_count, true)
+    :clear => play_levels(edit map, keys, round_count, false)
+    :clear_under_snapshot => play_levels(edit map, keys, round_count, true)
+    :refill => play_without_lookups(edit map, keys, round_count)
   }
 }
 

@@ -47,6 +47,12 @@ pub fn Watched.get(edit self, key: Str) -> Int? {
   value
 }
 
+pub fn Watched.clear(edit self) -> ignorable Size {
+  count = @map.clear()
+  @count_call()
+  count
+}
+
 pub fn Watched.start_snapshot(edit self) {
   @map.start_snapshot()
   @count_call()
