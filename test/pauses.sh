@@ -1,23 +1,17 @@
 #!/bin/sh
-# Checks that no call gives back much of a closed snapshot or a cleared level. Each game has a
-# process of its own, since what the allocator does depends on what it has seen before.
-set -eu
-
-if [ ! -r /proc/self/statm ] || [ "$(getconf PAGESIZE)" != 4096 ]; then
-  echo "this reads the resident size from /proc, in pages of 4 KB" > "$SKIP_FILE"
-  exit 0
-fi
-
+# Checks that no call gives back much of a closed snapshot or a cleared level.
+. test/pauses/common.sh
 stet build test/pauses/main.stet -o tmp/pauses
 
-status=0
-play() { tmp/pauses "$@" || { echo "failed: $*"; status=1; }; }
+check tmp/pauses abandon 1 3000000 90
+check tmp/pauses finish 1 3000000 90
+check tmp/pauses abandon 3 500000 990
+check tmp/pauses clear 3 3000000 90
+check tmp/pauses clear 3 10000000 5
+check tmp/pauses clear_under_snapshot 3 3000000 90
+check tmp/pauses refill 5 3000000 90
 
-play abandon 1 3000000 90
-play finish 1 3000000 90
-play abandon 3 500000 990
-play clear 3 3000000 90
-play clear 3 10000000 5
-play clear_under_snapshot 3 3000000 90
-play refill 5 3000000 90
+# The allocator's batches grow with the heap, so these take 2 GB and 3 GB.
+check tmp/pauses refill 2 2000000 990
+check tmp/pauses abandon 1 1500000 990
 exit $status

@@ -2,7 +2,7 @@
 //
 // Its arguments are the game, the number of rounds, the number of keys, and the x's in each key.
 import unix { Process }
-import ./watched { Watched, megabyte }
+import ./watched { Watched }
 
 type Game = abandon | finish | clear | clear_under_snapshot | refill
 
@@ -10,9 +10,6 @@ type Game = abandon | finish | clear | clear_under_snapshot | refill
 type Keys { count: Size, padding: Text }
 
 const first_number = 1_000_000_000
-
-// The allocator may keep this much of what was freed.
-const most_kept = 150 * megabyte
 
 fn Keys.key(self, n: Int) -> Text { "{@padding}{first_number + n}" }
 
@@ -37,15 +34,6 @@ fn clear_all(edit map: Watched, keys: Keys) {
   if map.clear() != keys.count { panic("the level had the wrong number of keys") }
 }
 
-fn check_memory_returns(edit map: Watched, memory_in_use: Int) {
-  map.make_lookups()
-  kept = map.memory() - memory_in_use
-  if kept >= most_kept {
-    Log.line("{kept / megabyte} MB was kept")
-    panic("the memory wasn't given back")
-  }
-}
-
 fn play_snapshots(edit map: Watched, keys: Keys, round_count: Int, is_finished: Bool) {
   put_all(edit map, keys, 1, none)
   memory_in_use = map.memory()
@@ -54,7 +42,7 @@ fn play_snapshots(edit map: Watched, keys: Keys, round_count: Int, is_finished: 
     map.start_snapshot()
     put_all(edit map, keys, -1, 1)
     if is_finished { save_all(edit map, keys, 1) } else { map.abandon_snapshot() }
-    check_memory_returns(edit map, memory_in_use)
+    map.check_memory_returns(memory_in_use)
   }
 
   for n in 0..keys.count {
@@ -72,7 +60,7 @@ fn play_levels(edit map: Watched, keys: Keys, level_count: Int, has_snapshot: Bo
 
     clear_all(edit map, keys)
     if has_snapshot { save_all(edit map, keys, level) }
-    check_memory_returns(edit map, 0)
+    map.check_memory_returns(0)
   }
 }
 

@@ -6,6 +6,9 @@ pub const megabyte = 1_000_000
 
 const most_given_back = 128 * megabyte
 
+// The allocator may keep this much of what was freed.
+const most_kept = 150 * megabyte
+
 // Reading the resident size takes longer than a call does, so it's read once for this many.
 const calls_per_reading = 16
 
@@ -75,5 +78,14 @@ pub fn Watched.finish_snapshot(edit self, visit: fn([u8], Int)) {
 pub fn Watched.make_lookups(edit self) {
   for _ in 0..40_000 {
     if @get("absent") is not none { panic("an absent key was found") }
+  }
+}
+
+pub fn Watched.check_memory_returns(edit self, memory_in_use: Int) {
+  @make_lookups()
+  kept = @memory() - memory_in_use
+  if kept >= most_kept {
+    Log.line("{kept / megabyte} MB was kept")
+    panic("the memory wasn't given back")
   }
 }
