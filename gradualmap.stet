@@ -291,7 +291,7 @@ pub fn GradualMap.clear(edit self) -> ignorable Size {
 
   // Even an empty map leaves three pieces, so this frees a second share. With only the usual one, a
   // run of very short levels would pile up.
-  @end_call(new_slot_count + @leftovers.free_some())
+  @end_call(new_slot_count + @free_some())
   count
 }
 
@@ -489,6 +489,14 @@ inline fn GradualMap.has_key_at(self, position: Position, key: [u8]) -> Bool? {
 inline fn GradualMap.end_call(edit self, own_work: Int) {
   var work = own_work
   @index.advance(edit work)
-  if not @leftovers.is_empty() { work += @leftovers.free_some() }
+  if not @leftovers.is_empty() { work += @free_some() }
   @most_work = max(@most_work, work)
+}
+
+// Does one share of freeing, and returns the work that it did.
+fn GradualMap.free_some(edit self) -> Int { @leftovers.free_some(@bytes_in_use()) }
+
+// Returns about how much memory the map takes, apart from its leftovers.
+fn GradualMap.bytes_in_use(self) -> Int {
+  @entries.byte_count() + @index.byte_count() + (@snapshot?.byte_count() else 0)
 }

@@ -448,3 +448,17 @@ test "a large level's memory is given back, however short the levels after it ar
     expect pieces_left(map.leftovers) <= max(before - 1, 2 * size + 7)
   }
 }
+
+test "the map knows how much memory it takes, to within a fiftieth" {
+  (key_size, is_cleared) = (each(8, 40, 100, 1000), each(false, true))
+  keys = List.filled_by(20_000, n => n.zero_pad(key_size))
+  var map = GradualMap.new(), twin = GradualMap.new()
+  for key in keys { map.put(key, 0) }
+  map.start_snapshot()
+  for key in keys { map.put(key, 1) }
+  if is_cleared { map.clear() }
+  free_leftovers(edit map, :get)
+
+  copied = sim.bytes_allocated(() => { twin = copy map })
+  expect (map.bytes_in_use() - copied).abs() < copied / 50 and twin.size() == map.size()
+}

@@ -17,6 +17,8 @@ part proofs/entries
 // the key is in a cell, `bytes` has its size and its cell.
 type Entry { bytes: ShortBytes, form: u8, value: Int }
 
+const entry_bytes = 32
+
 const split_form: u8 = 0xfe
 const cell_form: u8 = 0xff
 
@@ -361,6 +363,9 @@ inline fn Entries.hash_of(self, number: Number, hasher: Hasher) -> Hash {
   size = @prefixes.join(entry.bytes, edit buffer)
   hasher.hash(buffer[..size])
 }
+
+// Returns about how much memory the entries and their cells take.
+pub fn Entries.byte_count(self) -> Int { @list.size * entry_bytes + @long_keys.byte_count() }
 
 // Frees a page, or returns false if there's none. The entries are good for nothing else afterward.
 pub fn Entries.free_page(edit self) -> Bool { @long_keys.free_page() or @list.free_last_page() }

@@ -58,6 +58,11 @@ pub fn Index.capacity(self) -> Size { capacity_of(@newest.bits) }
 
 pub fn Index.is_resizing(self) -> Bool { @resize is not none }
 
+// Returns about how much memory its one or two arrays take.
+pub fn Index.byte_count(self) -> Int {
+  @newest.byte_count() + (@resize?.source.byte_count() else 0)
+}
+
 // Gives up the memory of its one or two arrays.
 pub fn Index.into_arrays(take self) -> List<Groups> {
   Index { newest, resize, .. } = take self

@@ -267,6 +267,13 @@ inline fn Shelf.pop(edit self) {
   @pages.truncate((Int(last) + (cells_per_page >> 1) + cells_per_page - 1) >> @page_bits)
 }
 
+// Returns about how much memory the cells take, not counting pages that `free_page` has freed.
+pub fn LongKeys.byte_count(self) -> Int {
+  @shelves.sum(shelf => {
+    min(Int(shelf.cell_count), shelf.pages.size << shelf.page_bits) * shelf.cell_size
+  })
+}
+
 // Frees a page, or returns false if there's none. The keys are good for nothing else afterward.
 pub fn LongKeys.free_page(edit self) -> Bool {
   while not @shelves.is_empty() {

@@ -24,6 +24,8 @@ type Shift = Int where 3 <= it <= 31
 // entries', that would stop the allocator from getting those straight from the system.
 const page_bits = 10
 
+const group_bytes = 8 * group_size
+
 pub const min_bits = 4
 pub const max_bits = 32
 
@@ -53,6 +55,11 @@ pub fn Slots.unfilled(bits: Bits) -> Slots {
 
   Slots { groups: Paged.new(home_count(bits)), bits, shift: 35 - bits }
 }
+
+// Returns about how much memory an array's groups take, or took before some were moved.
+pub fn bytes_in(groups: Groups) -> Int { groups.size * group_bytes }
+
+pub fn Slots.byte_count(self) -> Int { bytes_in(@groups) }
 
 // Gives up the array's memory, so that it can be freed a page at a time.
 pub fn Slots.into_groups(take self) -> Groups { take @groups }

@@ -109,6 +109,11 @@ pub inline fn Snapshot.read<E>(
   }
 }
 
+// Returns about how much memory it has kept.
+pub fn Snapshot.byte_count(self) -> Int {
+  (@inherited?.byte_count() else 0) + @copies.byte_count() + @copy_numbers.byte_count()
+}
+
 // Frees a page, or returns false if there's none. The snapshot is good for nothing else afterward.
 pub fn Snapshot.free_page(edit self) -> Bool {
   if edit @inherited is some(inherited) and inherited.free_page() { return true }

@@ -9,6 +9,7 @@ import ./position { Number, max_count }
 part proofs/sparse
 
 const node_size = 32
+const node_bytes = 4 * node_size
 
 // A link is the number of a node, or one more than an item. It's 0 if there's none.
 type Node = [u32; node_size]
@@ -118,6 +119,9 @@ fn Sparse.find_or_add_node(edit self, id: Size, edit work: Int) -> u32 {
   work += node_size + 1
   node
 }
+
+// Returns about how much memory the nodes take.
+pub fn Sparse.byte_count(self) -> Int { @nodes.size * node_bytes }
 
 // Frees a page, or returns false if there's none. The array is good for nothing else afterward.
 pub fn Sparse.free_page(edit self) -> Bool { @nodes.free_last_page() }
