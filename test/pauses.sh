@@ -1,7 +1,7 @@
 #!/bin/sh
 # Checks that no call gives back much of a closed snapshot or a cleared level.
-. test/pauses/common.sh
-stet build test/pauses/main.stet -o tmp/pauses
+. tests/pauses/common.sh
+stet build tests/pauses/main.stet -o tmp/pauses
 
 check tmp/pauses abandon 1 3000000 90
 check tmp/pauses finish 1 3000000 90
