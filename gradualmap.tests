@@ -449,6 +449,16 @@ test "a large level's memory is given back, however short the levels after it ar
   }
 }
 
+test "a level is freed by a lookup for each thousand keys and each 200 KB of them, and ten more" {
+  // The first two are cleared during a resize.
+  (count, key_size) = each((147_000, 8), (73_500, 100), (2000, 4000), (30, 140_000))
+  var map = GradualMap.new()
+  for n in 0..count { map.put(n.zero_pad(key_size), n) }
+  map.clear()
+  for _ in 0..count / 1000 + count * key_size / 200_000 + 10 { _ = map.get("absent") }
+  expect map.leftovers.is_empty()
+}
+
 test "the map knows how much memory it takes, to within a fiftieth" {
   (key_size, is_cleared) = (each(8, 40, 100, 1000), each(false, true))
   keys = List.filled_by(20_000, n => n.zero_pad(key_size))

@@ -137,6 +137,20 @@ test "a snapshot outlasts clearings, and none of their keys comes back to the ma
   expect map.size() == 0 and pairs.all(pair => map.peek(pair.0) is none)
 }
 
+test "a snapshot that's abandoned after a clearing owes nothing, and one that isn't owes the rest" {
+  var map = map_of(numbered(1000))
+  map.start_snapshot()
+  saved = next_pairs(edit map, 300)
+  map.clear()
+  if each(false, true) {
+    map.abandon_snapshot()
+    expect map.keys_owed() == 0 and next_pairs(edit map, 1000).is_empty()
+  } else {
+    expect map.keys_owed() == 700
+    expect (saved + next_pairs(edit map, 1000)).sorted() == numbered(1000).sorted()
+  }
+}
+
 test "a snapshot that starts after a clearing has only the new keys" {
   was_open = each(false, true)
   var map = map_of(numbered(10))
