@@ -1,7 +1,14 @@
 # Notes
 
 ## Open questions
-None.
+- **May the map reserve address space in order to give memory back?** We found no other way to keep
+  rule 12 without making every map larger. While it frees a large snapshot or level, it briefly
+  reserves 32 MB or a sixth of its size, and never writes to that. A task's memory limit or
+  `ulimit -v` counts it, so a program that has less room than that would be stopped.
+- **Should removals give their memory back in small batches too?** They don't, since a shrinking
+  map's pauses are accepted and a plain map has to stay as it was. But what the allocator has kept
+  from removals goes back in one call when a snapshot or a level is next freed. That was 722 MB
+  after half of ten million keys were removed and the rest cleared.
 
 ## Rules that must always hold
 1. A key has one current value, the one that I put last, whichever array holds it. A key that I
@@ -21,6 +28,10 @@ None.
    rule 5 include starting, finishing and abandoning one.
 10. A key that I cleared stays gone from the map until I put it again.
 11. A key that I put after clearing has the value that I put last.
+12. No call makes me wait for most of a large snapshot's or a large level's memory to be given back.
+    With keys of ordinary size, none gives back over 128 MB of it, unless the rest of my program or
+    another allocator puts that beyond the map's control.
+13. That memory does come back, so long as I go on using the map.
 
 ## Other rules
 - A scan may repeat a key, but only if a key that it hadn't passed yet was removed between two
@@ -31,7 +42,7 @@ None.
   pages, which have about one item for 8,192 slots, or a table of at most 4,096 shared beginnings.
 - A snapshot's work is a step for each key that's copied or handed over, for each slot of its own
   that's read or written, and for each piece of its memory that's freed.
-- A map that shrinks or is cleared frees its memory, and the allocator's pauses are accepted.
+- A shrinking map frees its memory, and the allocator's pauses are accepted.
 - The seed is optional, and defaults to 0.
 - An array is full when it has half as many keys as slots. It then doubles, and it halves when it's
   a quarter full, down to 16 slots.

@@ -35,20 +35,24 @@ fn main() {
 | `start_snapshot()` | Starts a snapshot of the map as it is now. It fails with `SnapshotOpen` if there's one already. |
 | `read_snapshot(limit, visit)` | Visits the snapshot's next `limit` keys, or all that remain. If `visit` fails, that key is still owed. |
 | `keys_owed()` | The number of keys that the snapshot has yet to hand over. At 0 it's closed. |
-| `abandon_snapshot()` | Gives up the open snapshot, if there is one. |
+| `abandon_snapshot()` | Gives up the open snapshot, if there is one. It then owes 0 keys, so throw away a save that was under way. |
 | `most_work` | The most steps that one call has taken. A step is an array slot read or written, a key handed over or copied, or a page of a snapshot or of cleared keys freed. Slots are read eight at a time, so it starts at 8. |
 | `size()`, `capacity()`, `is_resizing()` | The number of keys, the number that fill the newest array, and whether there's an old one. |
 
 A scan visits every key that's in the map from its start to its finish, with the value that it has when it's visited. A key that's added or removed meanwhile may or may not be visited. **A key can come twice** if you remove one that the scan hasn't passed yet, which includes one that `visit` has just failed at. Removing keys whose visits succeeded is safe from that.
+
+A bookmark is only good for the map that it came from, and nothing checks that. If you replace a map, as when you load a game, start a new scan.
 
 If strangers choose your keys, pass a random seed. Anyone can make keys that collide under the default one. The answers stay right, but 40,000 such keys took 7 s to put, and a resize moves them all in one call. The hash isn't cryptographic, so a seed makes that harder and not impossible.
 
 demo/main.stet is a game that sweeps out expired sparks a little in each frame. Run it with `stet build demo/main.stet -o tmp/demo && tmp/demo`.
 
 ## Clearing between levels
-`clear()` leaves a map with a new one's size and capacity, ready to be filled again. It takes under 0.1 ms even for fifty million keys, because it doesn't free them all at once. It frees up to four pages of their memory, and each later call that can edit the map frees two. So levels don't pile up, but a map that you stop calling keeps the rest until it's dropped. The allocator can still pause one of those later calls (see Speed).
+`clear()` leaves a map with a new one's size and capacity, ready to be filled again. It takes under 0.1 ms even for fifty million keys, because it doesn't free them all at once. It frees up to four pages of their memory, and each later call that can edit the map frees two. So levels don't pile up, and the memory goes back to the system about 32 MB at a time (see Giving memory back).
 
-A scan or a snapshot that's under way goes on as if you had removed each key. So a snapshot still hands over the keys that it owes, and keeps that level's entries in memory until it's closed. Call `abandon_snapshot()` too if you don't want them.
+A cleared map that's idle, or only peeked at, keeps the rest until it's dropped. To release a level on a loading screen, call `get` with any key: about once for each thousand keys that the level had, and once more for each 200 KB of them. So 15,000 lookups are plenty for ten million keys of 100 bytes. If a snapshot had copied every key, make twice as many, after it's closed.
+
+A scan or a snapshot that's under way goes on as if you had removed each key. So a snapshot still hands over the keys that it owes, and keeps that level's entries in memory until it's closed. Call `abandon_snapshot()` too if you don't want them. **An abandoned snapshot owes 0 keys, just as a finished one does.** So an autosave loop then ends as usual with a partial save, which you must throw away.
 
 With a million keys of 15 bytes in a level, a program peaks at 50.0 MB in the first level and 50.4 MB by the third. To repeat that, run `stet build bench/levels.stet -o tmp/levels && tmp/levels 1000000`.
 
@@ -90,7 +94,7 @@ These costs are for a million keys of 15 bytes. Each frame makes 380 puts and 20
 
 In the last column, the million puts that come first take 230 ns each, and the slowest takes 0.6 ms. With a hundred million keys, starting takes no longer, and the slowest of those puts takes about 1 ms.
 
-A snapshot copies a key the first time that it's changed or moved while it's owed. A copy takes 32 bytes, and a long key's cell or beginning as well. Finding the copies takes up to about 4 bytes for each key in the map, and if the map doesn't change, a snapshot takes under 1.5 KB in all. Once it's finished or abandoned, each call that can edit the map frees two pages of it, which takes about 0.2 ms at most. A map that takes no snapshots is as fast as it was without them, and 40 bytes larger (416 in place of 376, beside what it allocates).
+A snapshot copies a key the first time that it's changed or moved while it's owed. A copy takes 32 bytes, and a long key's cell or beginning as well. Finding the copies takes up to about 4 bytes for each key in the map, and if the map doesn't change, a snapshot takes under 1.5 KB in all. Once it's finished or abandoned, each call that can edit the map frees two pages of it (see Giving memory back). A map that takes no snapshots is as fast as it was without them, and 32 bytes larger (408 in place of 376, beside what it allocates).
 
 ## Speed
 These are for ten million keys of 15 bytes, on one core of a Xeon server. To repeat them, run `stet build bench/main.stet -o tmp/bench && tmp/bench 10000000`.
@@ -108,9 +112,27 @@ bench/game.stet times a game's table of names and paths: one map of two million 
 A key of up to 23 bytes takes 48 to 64 bytes in all as the map grows, and up to 96 before it shrinks. So does a key of up to 64 bytes, if it differs from many others of its size only in its last 21, and not in its first 16. The map keeps one copy of up to 4,096 such beginnings. On top of that, any other key takes its own size plus 17 bytes, rounded up by at most an eighth.
 
 Some pauses remain:
-- The allocator hands freed memory back to the system in batches. While 150 million keys (9 GB) were removed, seven calls took over 1.5 ms, and the slowest took 19 ms.
-- After a clearing, one later call may hand back most of the map's memory, and take about as long as dropping the map. That was 11 ms for fifty million keys of 15 bytes (2.7 GB). For ten million keys of 100 bytes (1.8 GB) it was 7 ms, or up to 100 ms with the system's huge pages turned off.
+- As a map shrinks by removals, the allocator hands its memory back to the system in batches. While 150 million keys (9 GB) were removed, seven calls took over 1.5 ms, and the slowest took 19 ms.
 - Copying or dropping a whole map is done all at once, along with anything that its snapshots still hold, and any cleared keys that aren't freed yet.
+
+## Giving memory back
+A closed snapshot or a cleared level goes back to the system about 32 MB at a time, however large it was, and even if the map is refilled straight away. The allocator may keep up to about 100 MB to use again. These are the most that one call gave back, and the slowest call:
+
+| | Given back | Slowest call | With the system's huge pages off |
+|-|-:|-:|-:|
+| A snapshot of a million keys of 15 bytes, all changed | 35 MB | 0.3 ms | 1.7 ms |
+| The same, of ten million keys of 100 bytes (1.6 GB) | 36 MB | 0.7 ms | 2 ms |
+| The same, of twenty million (3.1 GB) | 36 MB | 1.3 ms | 3 ms |
+| Levels of ten million keys of 100 bytes (1.8 GB) | 36 MB | 1.4 ms | 5.5 ms |
+| Levels of fifty million keys of 15 bytes (2.7 GB) | 38 MB | 1.6 ms | 5 ms |
+
+To time your own sizes, run bench/autosave.stet with `rewrite`, or bench/levels.stet, which also takes a prefix for its keys.
+
+Left alone, Stet's allocator would return most of that memory in one call. So after each 32 MB that it frees, the map prompts the allocator by reserving a large block and dropping it untouched. That has limits:
+- **The block counts toward a task's memory limit, or a limit on address space,** though it takes no memory. It's 32 MB, or a sixth of the map if that's more, so leave that much room. A map that takes no snapshots and is never cleared doesn't reserve one.
+- What the rest of your program allocates can put the pauses beyond the map's control. If the rest is much larger than the map, the batches grow, to about an eighth of the heap.
+- A batch includes whatever else the allocator has kept, even from keys that you removed earlier. When half of ten million keys of 100 bytes were removed and the rest cleared, one call gave back 722 MB, and took 5 ms.
+- Another allocator may ignore the prompt. A program that uses tasks has one that kept the freed memory to use again, with no long pause. JavaScript, Wasm and other languages' hosts weren't measured.
 
 ## How it works
 The entries are in one list with no gaps, and a scan goes down that list, so a resize doesn't concern it (parts/entries.stet). A long key is split into its end and a beginning that it shares (parts/prefixes.stet), or else kept in a cell of its own (parts/long_keys.stet). The arrays hold each key's hash and its entry's position, and are searched by linear probing, a cache line of eight slots at a time (parts/slots.stet). Those groups are kept in order of hash, so a resize is a boundary that rises through the hashes, and each key belongs to just one array (parts/index.stet). Memory comes and goes in pages, so no array is allocated, cleared or freed in one piece (parts/paged.stet).
@@ -142,9 +164,10 @@ Only tested:
 - Calls do return, and don't panic or loop forever. The map is compared with the standard Map, and a snapshot with a whole copy, on keys of many sizes and shapes, and each part with a plain list, even with hashes that all collide.
 - A call of `scan` visits at most `limit` keys, and a scan repeats a key only as described above. After a clearing, it visits the same keys as if each had been removed.
 - `most_work` covers the groups that each call had to search or change, and the longest search that a `peek` could make. In the test that grows a map to three million keys and shrinks it again, it stays within 300. That's no bound: fifty million keys have reached 376, and a scan's own keys add to it.
-- With keys of ordinary size and no snapshot open, a call allocates at most a page of slots (64 KB), one of entries (512 KB), and one of cells (256 KB) or a larger table of beginnings. As the map shrinks, it's only the page of slots. That's tested to 160,000 keys. The call that starts a resize also reserves a list of pages, at 3 KB for a million slots.
+- With keys of ordinary size, no snapshot open and nothing left to free, a call allocates at most a page of slots (64 KB), one of entries (512 KB), and one of cells (256 KB) or a larger table of beginnings. As the map shrinks, it's only the page of slots. That's tested to 160,000 keys. The call that starts a resize also reserves a list of pages, at 3 KB for a million slots.
 - A snapshot's work and memory. Its keys and copies count toward `most_work`, and changing a key again allocates nothing for it. While 100,000 keys are copied, no call allocates over 1.4 MB. A closed snapshot is freed two pages a call, and a hundred abandoned ones take about as much memory as ten.
-- Clearing's work and memory. It counts toward `most_work`, and it frees at most four pages, and each later call two. A thousand levels take about as much memory as ten, and so do a million levels of one key. No test covers the allocator's pauses, which are listed under Speed.
+- Clearing's work and memory. It counts toward `most_work`, and it frees at most four pages, and each later call two. A thousand levels take about as much memory as ten, and so do a million levels of one key. The lookups that a loading screen is told to make do free a level.
+- No call gives back over 128 MB of a closed snapshot or a cleared level, and all but 150 MB of it comes back. Scripts check that by the resident size on Linux, for up to 3 GB, and for drawn mixes of snapshots, levels and key sizes. No test covers the pauses that are listed under Speed.
 - Another seed spreads out keys that were made to collide.
 
 Many indexes and sums are checked as the code runs, and aren't proved. A bug there would panic.

@@ -420,7 +420,8 @@ pub fn GradualMap.read_snapshot<E>(edit self, limit: Size, visit: fn([u8], Int) 
   @end_call(work)
 }
 
-// Gives up the open snapshot, if there is one. Another can be started straight away.
+// Gives up the open snapshot, if there is one. Another can be started straight away. No keys are
+// owed afterward, as if it had been finished, so a save that was under way has to be thrown away.
 pub fn GradualMap.abandon_snapshot(edit self) {
   claim @keys_owed() == 0
 
