@@ -3,6 +3,7 @@ import sim
 import ./parts/entries { pages_of_entries }
 import ./parts/index { groups_searched, snapshot_of }
 import ./parts/leftovers { pieces_left }
+import ./tests/helpers { Busy, mixed_key, mixed_map }
 
 test "a key has the value that was put last, until it's removed" {
   var map = GradualMap.new()
@@ -21,34 +22,11 @@ test "any bytes can be a key, and any Int a value" {
   for at, key in keys { expect map.get(key) == values[at] }
 }
 
-// Returns two keys whose hashes are the same. Among 2^32 hashes, that takes about 2^16 tries.
-fn colliding_keys() -> (Text, Text) {
-  hasher = Hasher.new(0)
-  var seen = Map<u32, Int>(), n = 0
-  loop {
-    hash = hasher.hash("{n}")
-    if seen.get(hash) is some(earlier) { return ("{earlier}", "{n}") }
-    seen[hash] = n
-    n += 1
-  }
-}
-
-test "keys that have the same hash keep their own values" {
-  (first, second) = colliding_keys()
-  var map = GradualMap.new()
-  map.put(first, 1)
-  expect map.get(second) is none
-  map.put(second, 2)
-  for n in 0..100 { map.put(key_for(n), n) }
-  expect map.remove(first) == 1
-  expect map.get(first) is none and map.get(second) == 2
-}
-
-// Returns two keys of these sizes whose hashes are the same.
-fn colliding_keys_of_sizes(first_size: Size, second_size: Size) -> (Text, Text) {
+// Returns two keys of these sizes that have the same hash. That takes about 2^16 tries for each.
+fn colliding_keys(first_size: Size, second_size: Size) -> (Text, Text) {
   hasher = Hasher.new(0)
   numbers = Map.of(List.filled_by(1 << 16, n => n), n => (hasher.hash(n.zero_pad(first_size)), n))
-  var n = 0
+  var n = 1 << 16
   loop {
     second = n.zero_pad(second_size)
     if numbers.get(hasher.hash(second)) is some(m) { return (m.zero_pad(first_size), second) }
@@ -56,10 +34,21 @@ fn colliding_keys_of_sizes(first_size: Size, second_size: Size) -> (Text, Text) 
   }
 }
 
+test "keys that have the same hash keep their own values" {
+  (first, second) = colliding_keys(5, 5)
+  var map = GradualMap.new()
+  map.put(first, 1)
+  expect map.get(second) is none
+  map.put(second, 2)
+  for n in 0..100 { map.put(mixed_key(n), n) }
+  expect map.remove(first) == 1
+  expect map.get(first) is none and map.get(second) == 2
+}
+
 // In the last pair, each key is in the first cell of its own shelf, so their slots are just alike.
 test "keys that are kept in different ways can have the same hash" {
   (first_size, second_size) = each((8, 40), (8, 70), (40, 70), (70, 100))
-  (first, second) = colliding_keys_of_sizes(first_size, second_size)
+  (first, second) = colliding_keys(first_size, second_size)
   for (gone, kept) in [(first, second), (second, first)] {
     var map = GradualMap.new()
     map.put(first, first.size)
@@ -70,10 +59,15 @@ test "keys that are kept in different ways can have the same hash" {
   }
 }
 
+// Returns keys whose hashes under this seed are all in the lowest 256th of their range.
+fn crowded_keys(seed: u64) -> List<Text> {
+  hasher = Hasher.new(seed)
+  List.filled_by(100_000, n => "{n}").filter(key => hasher.hash(key) < 1 << 24)
+}
+
 test "keys that were chosen to collide under one seed are spread out by another" {
   (known, other) = each((u64(0), u64(1)), (u64(1 << 40), u64(0)))
-  hasher = Hasher.new(known)
-  crowd = List.filled_by(100_000, n => "{n}").filter(key => hasher.hash(key) < 1 << 24)
+  crowd = crowded_keys(known)
   var attacked = GradualMap.new(known), safe = GradualMap.new(other)
   for key in crowd {
     attacked.put(key, 0)
@@ -85,8 +79,7 @@ test "keys that were chosen to collide under one seed are spread out by another"
 }
 
 test "a cleared map keeps its seed" {
-  hasher = Hasher.new(0)
-  crowd = List.filled_by(100_000, n => "{n}").filter(key => hasher.hash(key) < 1 << 24)
+  crowd = crowded_keys(0)
   var cleared = GradualMap.new(1), fresh = GradualMap.new(1)
   cleared.put("a", 1)
   cleared.clear()
@@ -98,21 +91,6 @@ test "a cleared map keeps its seed" {
   expect cleared.most_work == fresh.most_work < 300 < crowd.size
 }
 
-// One key in four is too long to be kept in its entry, and half of those need a cell.
-fn key_for(n: Int) -> Text {
-  if n % 8 == 0 {
-    return "a key that's too long to be short, and even too long to be split: {n}"
-  }
-
-  if n % 4 == 0 { "a key that's too long to be short: {n}" } else { "key {n}" }
-}
-
-fn map_of(size: Int) -> GradualMap {
-  var map = GradualMap.new()
-  for n in 0..size { map.put(key_for(n), n) }
-  map
-}
-
 // A run of keys lets a few steps take the map through several resizes.
 type Step = get(u8) | put(u8, Int) | remove(u8) | put_run(u8, u8) | remove_run(u8, u8)
 type Steps = List<Step> where it.size <= 30
@@ -121,14 +99,14 @@ test "it behaves like a Map" (seed: u64, steps: Steps) {
   var map = GradualMap.new(seed), model = Map<Text, Int>()
   for step in steps {
     match step {
-      :get(n) => expect map.get(key_for(n)) == model.get(key_for(n))
-      :put(n, value) => put_in_both(edit map, edit model, key_for(n), value)
-      :remove(n) => expect map.remove(key_for(n)) == model.swap_remove(key_for(n))
+      :get(n) => expect map.get(mixed_key(n)) == model.get(mixed_key(n))
+      :put(n, value) => put_in_both(edit map, edit model, mixed_key(n), value)
+      :remove(n) => expect map.remove(mixed_key(n)) == model.swap_remove(mixed_key(n))
       :put_run(a, b) => for n in Int(min(a, b))..=Int(max(a, b)) {
-        put_in_both(edit map, edit model, key_for(n), model.size)
+        put_in_both(edit map, edit model, mixed_key(n), model.size)
       }
       :remove_run(a, b) => for n in Int(min(a, b))..=Int(max(a, b)) {
-        expect map.remove(key_for(n)) == model.swap_remove(key_for(n))
+        expect map.remove(mixed_key(n)) == model.swap_remove(mixed_key(n))
       }
     }
 
@@ -145,16 +123,16 @@ fn put_in_both(edit map: GradualMap, edit model: Map<Text, Int>, key: Str, value
 test "it behaves like a Map while it grows to many pages and shrinks back" {
   var map = GradualMap.new(), model = Map<Text, Int>(), rng = random.new(1)
   for n in 0..20_000 {
-    put_in_both(edit map, edit model, key_for(n), n)
-    put_in_both(edit map, edit model, key_for(rng.below(n + 1)), -n)
-    other = key_for(rng.below(n + 1))
+    put_in_both(edit map, edit model, mixed_key(n), n)
+    put_in_both(edit map, edit model, mixed_key(rng.below(n + 1)), -n)
+    other = mixed_key(rng.below(n + 1))
     if n % 8 == 0 { expect map.remove(other) == model.swap_remove(other) }
   }
 
   expect map.capacity() == 32_768
   for n in 0..20_000 {
-    expect map.remove(key_for(n)) == model.swap_remove(key_for(n))
-    other = key_for(n + rng.below(20_000 - n))
+    expect map.remove(mixed_key(n)) == model.swap_remove(mixed_key(n))
+    other = mixed_key(n + rng.below(20_000 - n))
     expect map.get(other) == model.get(other)
   }
 
@@ -165,12 +143,12 @@ type Call = get | overwrite | remove_absent
 
 test "a call that changes no key still moves a resize along" {
   call = each(Call.all)
-  var map = map_of(1024)
+  var map = mixed_map(1024)
   expect map.is_resizing()
   for _ in 0..1024 / 8 {
     match call {
       :get => _ = map.get("absent")
-      :overwrite => map.put(key_for(1), 1)
+      :overwrite => map.put(mixed_key(1), 1)
       :remove_absent => map.remove("absent")
     }
   }
@@ -188,7 +166,7 @@ test "most_work counts a call's own slots and its share of a resize, and never f
 
   // The eighth key starts a resize, which reads 16 slots and writes 32. Its own call reads 8 and
   // writes 8.
-  for n in 0..7 { map.put(key_for(n), n) }
+  for n in 0..7 { map.put(mixed_key(n), n) }
   most = map.most_work
   expect most >= 16 + 32 + 8 + 8
   _ = map.get("absent")
@@ -241,8 +219,6 @@ fn check_work(edit map: GradualMap, reads: Int, call: fn(edit GradualMap) fails 
   map.most_work = max(map.most_work, before.most_work)
   expect map.most_work >= longest_search(map.index) * group_size
 }
-
-data Busy {}
 
 fn check_get_and_scan(edit map: GradualMap, key: Str, scan_fails: Bool) {
   check_work(edit map, groups_to_find(map, key) * group_size, (edit it) => { _ = it.get(key) })
@@ -375,16 +351,16 @@ test "snapshots don't pile up, even if each copy takes a page" {
 }
 
 test "a change's work includes the copies that it makes for a snapshot" {
-  var map = map_of(3)
+  var map = mixed_map(3)
   map.start_snapshot()
 
   // A copy reads a link, writes it, and adds an entry.
   map.most_work = 0
-  map.put(key_for(1), -1)
+  map.put(mixed_key(1), -1)
   expect map.most_work == 8 + 3
 
   // A removal searches once more, for the snapshot, and copies two entries.
-  map.remove(key_for(0))
+  map.remove(mixed_key(0))
   expect map.most_work == 2 * (8 + 8) + 8 + 2 * 3
 }
 
@@ -422,8 +398,8 @@ test "the entries that a snapshot inherited are freed two pieces a call, once it
 }
 
 test "clearing an emptied map gives back the pages that it kept" {
-  var map = map_of(100)
-  for n in 0..100 { map.remove(key_for(n)) }
+  var map = mixed_map(100)
+  for n in 0..100 { map.remove(mixed_key(n)) }
   expect pages_of_entries(map.entries) > 0
   expect map.clear() == 0 and pages_of_entries(map.entries) == 0
 }

@@ -1,27 +1,9 @@
-import gradualmap { Bookmark, GradualMap }
-
-type Pairs = List<(Text, Int)>
-
-fn map_of(pairs: Pairs) -> GradualMap {
-  var map = GradualMap.new()
-  for (key, value) in pairs { map.put(key, value) }
-  map
-}
-
-fn numbered(count: Size) -> Pairs { List.filled_by(count, n => ("k{n}", n)) }
-
-fn next_pairs(edit map: GradualMap, edit bookmark: Bookmark, limit: Size) -> Pairs {
-  var pairs: Pairs = []
-  map.scan(edit bookmark, limit, (key, value) => {
-    pairs.push((key.utf8() else panic("not text"), value))
-  })
-
-  pairs
-}
+import gradualmap { GradualMap }
+import ./helpers { Pairs, map_of, numbered, pairs_of_any_size, scan_pairs }
 
 fn all_pairs(edit map: GradualMap) -> Pairs {
   var bookmark = map.start_scan()
-  next_pairs(edit map, edit bookmark, 1 << 56).sorted()
+  scan_pairs(edit map, edit bookmark, 1 << 56).sorted()
 }
 
 test "clearing removes every key, and says how many there were" {
@@ -46,10 +28,7 @@ test "an empty map can be cleared, and a cleared key is put afresh" {
 }
 
 test "keys of any size can be cleared and put again" {
-  pairs: Pairs = [0, 23, 24, 64, 65, 5000].map(size => {
-    (copy "abcdefghijklmnopqrstuvwxyz".repeat(200)[..size], size)
-  })
-
+  pairs = pairs_of_any_size()
   var map = map_of(pairs)
   expect map.clear() == 6
   for (key, _) in pairs { expect map.put(key, -1) is none }
@@ -72,9 +51,9 @@ test "a cleared map has a new one's capacity, even if it was resizing" {
 test "a scan that was under way finds nothing left" {
   var map = map_of(numbered(10))
   var bookmark = map.start_scan()
-  expect next_pairs(edit map, edit bookmark, 4).size == 4
+  expect scan_pairs(edit map, edit bookmark, 4).size == 4
   expect map.clear() == 10
-  expect next_pairs(edit map, edit bookmark, 10).is_empty() and bookmark.is_done()
+  expect scan_pairs(edit map, edit bookmark, 10).is_empty() and bookmark.is_done()
 }
 
 test "clearing doesn't reset the most work" {

@@ -1,6 +1,7 @@
 // Compares every answer with those of a plain version, which has no hashing or resizing of its own.
 import gradualmap { GradualMap, SnapshotOpen }
 import random
+import ./helpers { Busy }
 
 // A Map keeps its entries in a list, and fills a gap with the last one, as a GradualMap does.
 // Its snapshot, `owed`, is a whole copy.
@@ -48,8 +49,6 @@ fn key_for(shape: Shape, n: Size) -> List<u8> {
     :nearly_equal => List.filled_by(n % 71, at => u8(Int(at == n / 71)))
   }
 }
-
-data Busy {}
 
 // Reads an installment, with a visitor that fails once it has taken `room` keys.
 fn compare_installments(edit map: GradualMap, edit plain: Plain, limit: Size, room: Size) {

@@ -1,36 +1,18 @@
 import gradualmap { Bookmark, GradualMap }
 import random
+import ./helpers { Busy, mixed_key, mixed_map, scan_pairs }
 
-fn key_for(n: Int) -> Text {
-  if n % 8 == 0 {
-    return "a key that's too long to be short, and even too long to be split: {n}"
-  }
-
-  if n % 4 == 0 { "a key that's too long to be short: {n}" } else { "key {n}" }
-}
-
-// Each key's value is its number.
-fn map_of(size: Int) -> GradualMap {
-  var map = GradualMap.new()
-  for n in 0..size { map.put(key_for(n), n) }
-  map
-}
-
+// Scans a map of mixed keys, each of which has to come with its own number.
 fn next_values(edit map: GradualMap, edit bookmark: Bookmark, limit: Size) -> List<Int> {
-  var values = List<Int>()
-  map.scan(edit bookmark, limit, (key, value) => {
-    expect key == key_for(value).bytes
-    values.push(value)
-  })
-
-  expect values.size <= limit
-  values
+  pairs = scan_pairs(edit map, edit bookmark, limit)
+  for (key, value) in pairs { expect key == mixed_key(value) }
+  pairs.map(pair => pair.1)
 }
 
 test "a scan of a map that's left alone visits each key once, even during a resize" {
   size = each(0, 1, 100, 128)
   limit = each(1, 7, 1 << 56)
-  var map = map_of(size), seen = List<Int>()
+  var map = mixed_map(size), seen = List<Int>()
   expect map.is_resizing() == (size == 128)
   var bookmark = map.start_scan()
   while not bookmark.is_done() { seen.append(next_values(edit map, edit bookmark, limit)) }
@@ -57,16 +39,16 @@ test "scans that overlap each visit every key that stayed from start to finish" 
   size: u8,
   steps: Steps,
 ) {
-  var map = map_of(size), present = Set.of(List.filled_by(size, n => n))
+  var map = mixed_map(size), present = Set.of(List.filled_by(size, n => n))
   var walks: List<Walk> = [Walk { bookmark: map.start_scan(), owed: present }]
   for step in steps {
     match step {
       :put_run(a, b) => for n in Int(min(a, b))..=Int(max(a, b)) {
-        map.put(key_for(n), n)
+        map.put(mixed_key(n), n)
         present.add(n)
       }
       :remove_run(a, b) => for n in Int(min(a, b))..=Int(max(a, b)) {
-        if map.remove(key_for(n)) is none { continue }
+        if map.remove(mixed_key(n)) is none { continue }
         present.swap_remove(n)
         for edit walk in walks {
           walk.owed.swap_remove(n)
@@ -95,10 +77,10 @@ test "scans that overlap each visit every key that stayed from start to finish" 
 }
 
 test "a scan misses nothing while the map grows sixteenfold and then shrinks past its start" {
-  var map = map_of(2000), rng = random.new(1), seen = Set<Int>()
+  var map = mixed_map(2000), rng = random.new(1), seen = Set<Int>()
   var bookmark = map.start_scan()
   for n in 2000..32_000 {
-    map.put(key_for(n), n)
+    map.put(mixed_key(n), n)
     if n % 100 == 0 { seen.extend(next_values(edit map, edit bookmark, 1)) }
   }
 
@@ -106,7 +88,7 @@ test "a scan misses nothing while the map grows sixteenfold and then shrinks pas
   var doomed = List.filled_by(32_000, n => n).filter(n => n >= 2000 or n % 4 != 0)
   rng.shuffle(edit doomed)
   for count, n in doomed {
-    map.remove(key_for(n))
+    map.remove(mixed_key(n))
     if count % 100 == 0 { seen.extend(next_values(edit map, edit bookmark, 1)) }
   }
 
@@ -117,11 +99,11 @@ test "a scan misses nothing while the map grows sixteenfold and then shrinks pas
 }
 
 test "a scan ends even if keys are added faster than it goes" {
-  var map = map_of(50), installments = 0
+  var map = mixed_map(50), installments = 0
   var bookmark = map.start_scan()
   while not bookmark.is_done() {
     _ = next_values(edit map, edit bookmark, 1)
-    for _ in 0..10 { map.put(key_for(map.size()), map.size()) }
+    for _ in 0..10 { map.put(mixed_key(map.size()), map.size()) }
     installments += 1
   }
 
@@ -130,12 +112,12 @@ test "a scan ends even if keys are added faster than it goes" {
 
 // If a scan went in order of hash, both maps would end up with their keys in one long run.
 test "moving keys to another map in a scan's order is no more work than any other order" {
-  var source = map_of(10_000), target = GradualMap.new()
+  var source = mixed_map(10_000), target = GradualMap.new()
   var bookmark = source.start_scan()
   while not bookmark.is_done() {
     for n in next_values(edit source, edit bookmark, 10) {
-      expect source.remove(key_for(n)) == n
-      target.put(key_for(n), n)
+      expect source.remove(mixed_key(n)) == n
+      target.put(mixed_key(n), n)
     }
   }
 
@@ -143,10 +125,8 @@ test "moving keys to another map in a scan's order is no more work than any othe
   expect source.most_work < 300 and target.most_work < 300
 }
 
-data Busy {}
-
 test "after its closure fails, a scan goes on from the same key" {
-  var map = map_of(5), seen = List<Int>()
+  var map = mixed_map(5), seen = List<Int>()
   var bookmark = map.start_scan()
   expect map.scan(edit bookmark, 5, (_, value) => {
     if seen.size == 2 { fail Busy {} }
@@ -158,20 +138,20 @@ test "after its closure fails, a scan goes on from the same key" {
 }
 
 test "removing the key that a closure failed at can repeat another key, but loses none" {
-  var map = map_of(5), seen = List<Int>()
+  var map = mixed_map(5), seen = List<Int>()
   var bookmark = map.start_scan()
   expect map.scan(edit bookmark, 5, (_, value) => {
     if value == 2 { fail Busy {} }
     seen.push(value)
   }) fails Busy {}
 
-  map.remove(key_for(2))
+  map.remove(mixed_key(2))
   seen.append(next_values(edit map, edit bookmark, 5))
   expect seen.sorted() == [0, 1, 3, 4, 4] and bookmark.is_done()
 }
 
 test "a scan moves a resize along, and its keys count as work" {
-  var map = map_of(1024)
+  var map = mixed_map(1024)
   var bookmark = map.start_scan()
   expect map.is_resizing()
   for _ in 0..128 { _ = next_values(edit map, edit bookmark, 1) }

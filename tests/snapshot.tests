@@ -1,24 +1,6 @@
 import gradualmap { GradualMap, SnapshotOpen }
 import sim
-
-type Pairs = List<(Text, Int)>
-
-fn map_of(pairs: Pairs) -> GradualMap {
-  var map = GradualMap.new()
-  for (key, value) in pairs { map.put(key, value) }
-  map
-}
-
-fn numbered(count: Size) -> Pairs { List.filled_by(count, n => ("k{n}", n)) }
-
-// Reads an installment, which has to have just as many keys as were asked for or owed.
-fn next_pairs(edit map: GradualMap, limit: Size) -> Pairs {
-  owed = map.keys_owed()
-  var pairs: Pairs = []
-  map.read_snapshot(limit, (key, value) => pairs.push((key.utf8() else panic("not text"), value)))
-  expect pairs.size == min(limit, owed) and map.keys_owed() == owed - pairs.size
-  pairs
-}
+import ./helpers { Busy, Pairs, map_of, numbered, pairs_of_any_size, snapshot_pairs }
 
 test "a snapshot has the map as it stood, and the map has what came after" {
   pairs: Pairs = [("ann", 12), ("bo", 7), ("cy", 3)]
@@ -27,19 +9,16 @@ test "a snapshot has the map as it stood, and the map has what came after" {
   expect map.keys_owed() == 3
   expect map.put("ann", 2) == 12 and map.put("bo", 17) == 7 and map.remove("cy") == 3
   map.put("di", 3)
-  expect map.keys_owed() == 3 and next_pairs(edit map, 0).is_empty()
-  var saved = next_pairs(edit map, 2)
+  expect map.keys_owed() == 3 and snapshot_pairs(edit map, 0).is_empty()
+  var saved = snapshot_pairs(edit map, 2)
   expect map.keys_owed() == 1
-  saved.append(next_pairs(edit map, 2))
+  saved.append(snapshot_pairs(edit map, 2))
   expect map.keys_owed() == 0 and saved.sorted() == pairs
   expect map.size() == 3 and map.get("ann") == 2 and map.get("bo") == 17 and map.get("di") == 3
 }
 
 test "keys of any size outlast being overwritten, removed and put back" {
-  pairs: Pairs = [0, 23, 24, 64, 65, 5000].map(size => {
-    (copy "abcdefghijklmnopqrstuvwxyz".repeat(200)[..size], size)
-  })
-
+  pairs = pairs_of_any_size()
   var map = map_of(pairs)
   map.start_snapshot()
   for value in [-1, -2] {
@@ -48,10 +27,8 @@ test "keys of any size outlast being overwritten, removed and put back" {
   }
 
   expect map.size() == 0 and map.keys_owed() == 6
-  expect next_pairs(edit map, 10).sorted() == pairs
+  expect snapshot_pairs(edit map, 10).sorted() == pairs
 }
-
-data Busy {}
 
 test "the key that a visitor fails at is still owed, and those before it aren't" {
   pairs: Pairs = [("a", 1), ("b", 2), ("c", 3)]
@@ -64,14 +41,14 @@ test "the key that a visitor fails at is still owed, and those before it aren't"
 
   expect map.keys_owed() == 2
   for (key, _) in pairs { map.remove(key) }
-  saved.append(next_pairs(edit map, 3))
+  saved.append(snapshot_pairs(edit map, 3))
   expect map.keys_owed() == 0 and saved.sorted() == pairs
 }
 
 test "one snapshot is open at a time, and nothing of an abandoned one shows in the next" {
   var map = GradualMap.new()
   map.start_snapshot()
-  expect map.keys_owed() == 0 and next_pairs(edit map, 1).is_empty()
+  expect map.keys_owed() == 0 and snapshot_pairs(edit map, 1).is_empty()
   map.abandon_snapshot()
 
   map.put("a", 1)
@@ -80,7 +57,7 @@ test "one snapshot is open at a time, and nothing of an abandoned one shows in t
   map.put("a", 10)
   expect map.start_snapshot() fails SnapshotOpen {}
   expect map.keys_owed() == 2
-  expect next_pairs(edit map, 1) is [("a", 1) | ("b", 2)]
+  expect snapshot_pairs(edit map, 1) is [("a", 1) | ("b", 2)]
 
   map.remove("b")
   map.put("c", 30)
@@ -88,30 +65,30 @@ test "one snapshot is open at a time, and nothing of an abandoned one shows in t
   expect map.keys_owed() == 0
   map.start_snapshot()
   map.put("a", 100)
-  expect next_pairs(edit map, 5).sorted() is [("a", 10), ("c", 30)]
+  expect snapshot_pairs(edit map, 5).sorted() is [("a", 10), ("c", 30)]
 }
 
 test "a snapshot is closed as soon as it owes nothing" {
   size = each(0, 1, 3)
   var map = map_of(numbered(size))
   map.start_snapshot()
-  if size > 0 { _ = next_pairs(edit map, size) }
+  if size > 0 { _ = snapshot_pairs(edit map, size) }
   expect map.start_snapshot() succeeds
 }
 
 test "a snapshot outlasts the map growing a hundredfold and being emptied" {
   var map = map_of(numbered(1000))
   map.start_snapshot()
-  var saved = next_pairs(edit map, 100)
+  var saved = snapshot_pairs(edit map, 100)
   for n in 0..100_000 {
     map.put("n{n}", n)
-    if n % 1000 == 999 { saved.append(next_pairs(edit map, 1)) }
+    if n % 1000 == 999 { saved.append(snapshot_pairs(edit map, 1)) }
   }
 
   for n in 0..1000 { map.remove("k{n}") }
   for n in 0..100_000 { map.remove("n{n}") }
   expect map.size() == 0 and map.keys_owed() == 800
-  for _ in 0..8 { saved.append(next_pairs(edit map, 100)) }
+  for _ in 0..8 { saved.append(snapshot_pairs(edit map, 100)) }
   expect map.keys_owed() == 0 and saved.sorted() == numbered(1000).sorted()
   expect saved.sum(pair => pair.1) == 499_500
 }
@@ -120,14 +97,14 @@ test "a snapshot outlasts clearings, and none of their keys comes back to the ma
   pairs: Pairs = List.filled_by(99, n => (n.zero_pad([8, 40, 70][n % 3]), n))
   var map = map_of(pairs)
   map.start_snapshot()
-  var saved = next_pairs(edit map, 9)
+  var saved = snapshot_pairs(edit map, 9)
   for (key, _) in pairs[..10] { map.put(key, -1) }
   for (key, _) in pairs[10..20] { map.remove(key) }
   expect map.clear() == 89 and map.keys_owed() == 90
   expect map.start_snapshot() fails SnapshotOpen {}
 
   for level in 1..=3 {
-    saved.append(next_pairs(edit map, 30))
+    saved.append(snapshot_pairs(edit map, 30))
     for (key, _) in reverse pairs { expect map.put(key, -level) is none }
     for (key, _) in pairs[..9] { expect map.remove(key) == -level }
     expect map.clear() == 90
@@ -140,14 +117,14 @@ test "a snapshot outlasts clearings, and none of their keys comes back to the ma
 test "a snapshot that's abandoned after a clearing owes nothing, and one that isn't owes the rest" {
   var map = map_of(numbered(1000))
   map.start_snapshot()
-  saved = next_pairs(edit map, 300)
+  saved = snapshot_pairs(edit map, 300)
   map.clear()
   if each(false, true) {
     map.abandon_snapshot()
-    expect map.keys_owed() == 0 and next_pairs(edit map, 1000).is_empty()
+    expect map.keys_owed() == 0 and snapshot_pairs(edit map, 1000).is_empty()
   } else {
     expect map.keys_owed() == 700
-    expect (saved + next_pairs(edit map, 1000)).sorted() == numbered(1000).sorted()
+    expect (saved + snapshot_pairs(edit map, 1000)).sorted() == numbered(1000).sorted()
   }
 }
 
@@ -160,7 +137,7 @@ test "a snapshot that starts after a clearing has only the new keys" {
   map.put("k3", -1)
   map.start_snapshot()
   map.put("k3", -2)
-  expect next_pairs(edit map, 10) is [("k3", -1)]
+  expect snapshot_pairs(edit map, 10) is [("k3", -1)]
 }
 
 test "a snapshot copies nothing at a clearing, or after one" {
@@ -191,7 +168,7 @@ test "a scan beside a snapshot sees the current values" {
       scanned.push(key.utf8_lossy())
     })
 
-    saved.append(next_pairs(edit map, 50))
+    saved.append(snapshot_pairs(edit map, 50))
   }
 
   expect scanned.sorted() == pairs.map(pair => pair.0).sorted() and saved.sorted() == pairs.sorted()
