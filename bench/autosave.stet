@@ -5,29 +5,12 @@
 // copy.
 import gradualmap { GradualMap }
 import random
-import unix { Process }
+import ./measure { Timer, peak_memory }
 
 type Mode = play | save | rewrite
 
 const keys_per_frame = 1000
 const changes_per_frame = 400
-
-type Timer { total: Duration = 0us, slowest: Duration = 0us, count: Int = 0 }
-
-fn Timer.time<E>(edit self, work: fn() fails E) fails E {
-  start = Clock.monotonic()
-  work()
-  taken = Clock.monotonic() - start
-  @total += taken
-  @slowest = max(@slowest, taken)
-  @count += 1
-}
-
-fn Timer.print(self, name: Str) {
-  if @count == 0 { return }
-  mean = @total.micros() * 1000 / @count
-  Console.print("{name.pad_end(20)}mean {mean} ns, slowest {@slowest.micros()} us")
-}
 
 fn name_of(player: Int) -> Text { "user:{player.zero_pad(10)}" }
 
@@ -65,7 +48,7 @@ fn run(purse_count: Size, mode: Mode) {
   playing.print("a frame's changes")
   saving.print("an installment")
   freeing.print("a later get")
-  :ok(_, _, peak) = Process.resource_usage() else panic("the peak memory is unknown")
+  peak = peak_memory()
   Console.print("saved {gold} gold, most work {purses.most_work}, peak {peak / 1000} KB")
 }
 

@@ -3,38 +3,32 @@
 //
 // Its arguments are the number of keys in a level, and optionally a prefix that makes them longer.
 import gradualmap { GradualMap }
-import unix { Process }
+import ./measure { Timer, peak_memory }
 
 const level_count = 3
-
-fn time<E>(work: fn() fails E) -> Duration fails E {
-  start = Clock.monotonic()
-  work()
-  Clock.monotonic() - start
-}
 
 fn run(key_count: Size, prefix: Str) {
   var map = GradualMap.new()
   for level in 1..=level_count {
-    var slowest_put = 0us
+    var puts = Timer {}, clearing = Timer {}
     for n in 0..key_count {
       key = prefix + n.zero_pad(10)
-      slowest_put = max(slowest_put, time(() => { map.put(key, level) }))
+      puts.time(() => { map.put(key, level) })
     }
 
-    clearing = time(() => { map.clear() })
-    :ok(_, _, peak) = Process.resource_usage() else panic("the peak memory is unknown")
+    clearing.time(() => { map.clear() })
+    peak = peak_memory()
     Console.print(
-      "level {level}: slowest put {slowest_put}, clear {clearing}, peak {peak / 1000} KB"
+      "level {level}: slowest put {puts.slowest}, clear {clearing.total}, peak {peak / 1000} KB"
     )
   }
 
-  var slowest_get = 0us
+  var gets = Timer {}
   for _ in 0..key_count {
-    slowest_get = max(slowest_get, time(() => { _ = map.get("absent") }))
+    gets.time(() => { _ = map.get("absent") })
   }
 
-  Console.print("afterward: slowest get {slowest_get}, most work {map.most_work}")
+  Console.print("afterward: slowest get {gets.slowest}, most work {map.most_work}")
 }
 
 fn main() -> u8 {

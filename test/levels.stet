@@ -1,11 +1,6 @@
 // Fills and clears a map level after level, and checks its answers, its work and its memory.
 import gradualmap { GradualMap }
-import unix { Process }
-
-fn peak_memory() -> Int {
-  :ok(_, _, bytes) = Process.resource_usage() else panic("the peak memory is unknown")
-  bytes
-}
+import /bench/measure { peak_memory }
 
 // Returns how much the peak memory grew after the tenth level.
 fn play(level_count: Size, key_count: Size, holds_snapshot: Bool) -> Int {

@@ -1,12 +1,7 @@
 // Takes snapshots of large maps, and checks their answers, their work and their memory.
 import gradualmap { GradualMap }
 import random
-import unix { Process }
-
-fn peak_memory() -> Int {
-  :ok(_, _, bytes) = Process.resource_usage() else panic("the peak memory is unknown")
-  bytes
-}
+import /bench/measure { peak_memory }
 
 fn abandon_a_hundred_times() {
   var map = GradualMap.new(), early_peak = 0

@@ -1,7 +1,7 @@
 // Plays one game, and checks that its memory goes back to the system, a little at a time.
 //
 // Its arguments are the game, the number of rounds, the number of keys, and the x's in each key.
-import unix { Process }
+import /bench/measure { peak_memory }
 import ./watched { Watched }
 
 type Game = abandon | finish | clear | clear_under_snapshot | refill
@@ -70,7 +70,7 @@ fn play_without_lookups(edit map: Watched, keys: Keys, level_count: Int) {
   for level in 1..=level_count {
     put_all(edit map, keys, level, none)
     clear_all(edit map, keys)
-    :ok(_, _, peak) = Process.resource_usage() else panic("the peak memory is unknown")
+    peak = peak_memory()
     if level <= 2 { early_peak = peak }
     if peak > early_peak + early_peak / 50 { panic("the levels are piling up") }
   }
