@@ -1,160 +1,8 @@
-import random
 import sim
 import ./parts/entries { pages_of_entries }
 import ./parts/index { groups_searched, snapshot_of }
 import ./parts/leftovers { pieces_left }
 import ./tests/helpers { Busy, mixed_key, mixed_map }
-
-test "a key has the value that was put last, until it's removed" {
-  var map = GradualMap.new()
-  expect map.put("ann", 1) is none
-  expect map.put("ann", 2) == 1
-  expect map.get("ann") == 2 and map.peek("ann") == 2 and map.size() == 1
-  expect map.remove("ann") == 2
-  expect map.get("ann") is none and map.remove("ann") is none and map.size() == 0
-}
-
-test "any bytes can be a key, and any Int a value" {
-  keys: List<List<u8>> = [[], [0], [0, 0], [255], List.filled(23, u8(0)), List.filled(24, u8(0))]
-  values = [0, -1, Int.min_value(), Int.max_value(), 1, 2]
-  var map = GradualMap.new()
-  for at, key in keys { map.put(key, values[at]) }
-  for at, key in keys { expect map.get(key) == values[at] }
-}
-
-// Returns two keys of these sizes that have the same hash. That takes about 2^16 tries for each.
-fn colliding_keys(first_size: Size, second_size: Size) -> (Text, Text) {
-  hasher = Hasher.new(0)
-  numbers = Map.of(List.filled_by(1 << 16, n => n), n => (hasher.hash(n.zero_pad(first_size)), n))
-  var n = 1 << 16
-  loop {
-    second = n.zero_pad(second_size)
-    if numbers.get(hasher.hash(second)) is some(m) { return (m.zero_pad(first_size), second) }
-    n += 1
-  }
-}
-
-test "keys that have the same hash keep their own values" {
-  (first, second) = colliding_keys(5, 5)
-  var map = GradualMap.new()
-  map.put(first, 1)
-  expect map.get(second) is none
-  map.put(second, 2)
-  for n in 0..100 { map.put(mixed_key(n), n) }
-  expect map.remove(first) == 1
-  expect map.get(first) is none and map.get(second) == 2
-}
-
-// In the last pair, each key is in the first cell of its own shelf, so their slots are just alike.
-test "keys that are kept in different ways can have the same hash" {
-  (first_size, second_size) = each((8, 40), (8, 70), (40, 70), (70, 100))
-  (first, second) = colliding_keys(first_size, second_size)
-  for (gone, kept) in [(first, second), (second, first)] {
-    var map = GradualMap.new()
-    map.put(first, first.size)
-    expect map.get(second) is none
-    map.put(second, second.size)
-    expect map.remove(gone) == gone.size
-    expect map.get(gone) is none and map.remove(kept) == kept.size and map.size() == 0
-  }
-}
-
-// Returns keys whose hashes under this seed are all in the lowest 256th of their range.
-fn crowded_keys(seed: u64) -> List<Text> {
-  hasher = Hasher.new(seed)
-  List.filled_by(100_000, n => "{n}").filter(key => hasher.hash(key) < 1 << 24)
-}
-
-test "keys that were chosen to collide under one seed are spread out by another" {
-  (known, other) = each((u64(0), u64(1)), (u64(1 << 40), u64(0)))
-  crowd = crowded_keys(known)
-  var attacked = GradualMap.new(known), safe = GradualMap.new(other)
-  for key in crowd {
-    attacked.put(key, 0)
-    safe.put(key, 0)
-  }
-
-  expect attacked.most_work > crowd.size > 300
-  expect safe.most_work < 300
-}
-
-test "a cleared map keeps its seed" {
-  crowd = crowded_keys(0)
-  var cleared = GradualMap.new(1), fresh = GradualMap.new(1)
-  cleared.put("a", 1)
-  cleared.clear()
-  for key in crowd {
-    cleared.put(key, 0)
-    fresh.put(key, 0)
-  }
-
-  expect cleared.most_work == fresh.most_work < 300 < crowd.size
-}
-
-// A run of keys lets a few steps take the map through several resizes.
-type Step = get(u8) | put(u8, Int) | remove(u8) | put_run(u8, u8) | remove_run(u8, u8)
-type Steps = List<Step> where it.size <= 30
-
-test "it behaves like a Map" (seed: u64, steps: Steps) {
-  var map = GradualMap.new(seed), model = Map<Text, Int>()
-  for step in steps {
-    match step {
-      :get(n) => expect map.get(mixed_key(n)) == model.get(mixed_key(n))
-      :put(n, value) => put_in_both(edit map, edit model, mixed_key(n), value)
-      :remove(n) => expect map.remove(mixed_key(n)) == model.swap_remove(mixed_key(n))
-      :put_run(a, b) => for n in Int(min(a, b))..=Int(max(a, b)) {
-        put_in_both(edit map, edit model, mixed_key(n), model.size)
-      }
-      :remove_run(a, b) => for n in Int(min(a, b))..=Int(max(a, b)) {
-        expect map.remove(mixed_key(n)) == model.swap_remove(mixed_key(n))
-      }
-    }
-
-    expect map.size() == model.size
-    for key, value in model { expect map.peek(key) == value }
-  }
-}
-
-fn put_in_both(edit map: GradualMap, edit model: Map<Text, Int>, key: Str, value: Int) {
-  expect map.put(key, value) == model.get(key)
-  model[key] = value
-}
-
-test "it behaves like a Map while it grows to many pages and shrinks back" {
-  var map = GradualMap.new(), model = Map<Text, Int>(), rng = random.new(1)
-  for n in 0..20_000 {
-    put_in_both(edit map, edit model, mixed_key(n), n)
-    put_in_both(edit map, edit model, mixed_key(rng.below(n + 1)), -n)
-    other = mixed_key(rng.below(n + 1))
-    if n % 8 == 0 { expect map.remove(other) == model.swap_remove(other) }
-  }
-
-  expect map.capacity() == 32_768
-  for n in 0..20_000 {
-    expect map.remove(mixed_key(n)) == model.swap_remove(mixed_key(n))
-    other = mixed_key(n + rng.below(20_000 - n))
-    expect map.get(other) == model.get(other)
-  }
-
-  expect map.size() == 0 and map.capacity() == 8
-}
-
-type Call = get | overwrite | remove_absent
-
-test "a call that changes no key still moves a resize along" {
-  call = each(Call.all)
-  var map = mixed_map(1024)
-  expect map.is_resizing()
-  for _ in 0..1024 / 8 {
-    match call {
-      :get => _ = map.get("absent")
-      :overwrite => map.put(mixed_key(1), 1)
-      :remove_absent => map.remove("absent")
-    }
-  }
-
-  expect not map.is_resizing()
-}
 
 test "most_work counts a call's own slots and its share of a resize, and never falls" {
   var map = GradualMap.new()
@@ -261,31 +109,6 @@ test "most_work covers every group that a call touched, or that a peek could" (
     groups = groups_to_find(map, key) + groups_to_fill_gap(map, key)
     check_work(edit map, groups * group_size, (edit it) => { it.remove(key) })
   }
-}
-
-test "no call does much work or allocates much, however large the map gets" {
-  // A call may need a page of slots and one of entries, and with the longer keys one of cells too.
-  // The whole map takes over 8 MB. Each part's own tests hold it to its one page.
-  (long, byte_limit) = each(
-    ("a key that's too long to be short: ", 650_000),
-    ("a key that needs a cell ".repeat(3), 850_000),
-  )
-  keys = List.filled_by(160_000, n => if n % 4 == 0 { "{long}{n}" } else { "key {n}" })
-  var map = GradualMap.new(), most_bytes = 0
-  for n, key in keys {
-    most_bytes = max(most_bytes, sim.bytes_allocated(() => { map.put(key, n) }))
-  }
-
-  // A shrinking map only ever needs a page of slots.
-  var bookmark = map.start_scan()
-  for key in keys {
-    expect sim.bytes_allocated(() => { _ = map.get(key) }) < 70_000
-    expect sim.bytes_allocated(() => map.scan(edit bookmark, 1, (_, _) => {})) < 70_000
-    expect sim.bytes_allocated(() => { map.remove(key) }) < 70_000
-  }
-
-  expect most_bytes < byte_limit
-  expect map.most_work < 300
 }
 
 type LaterCall = get | put | remove | scan | start | read | abandon

@@ -1,5 +1,6 @@
+// What `clear` does.
 import gradualmap { GradualMap }
-import ./helpers { Pairs, map_of, numbered, pairs_of_any_size, scan_pairs }
+import ./helpers { Pairs, crowded_keys, map_of, numbered, pairs_of_any_size, scan_pairs }
 
 fn all_pairs(edit map: GradualMap) -> Pairs {
   var bookmark = map.start_scan()
@@ -46,6 +47,19 @@ test "a cleared map has a new one's capacity, even if it was resizing" {
   expect map.size() == 100 and map.get("k100") is none
   pairs = all_pairs(edit map)
   expect pairs.size == 100 and pairs.sum(pair => pair.1) == 5050
+}
+
+test "a cleared map keeps its seed" {
+  crowd = crowded_keys(0)
+  var cleared = GradualMap.new(1), fresh = GradualMap.new(1)
+  cleared.put("a", 1)
+  cleared.clear()
+  for key in crowd {
+    cleared.put(key, 0)
+    fresh.put(key, 0)
+  }
+
+  expect cleared.most_work == fresh.most_work < 300 < crowd.size
 }
 
 test "a scan that was under way finds nothing left" {

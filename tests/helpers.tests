@@ -1,5 +1,6 @@
-// Keys, maps and readers for the tests of any subject. They only use what the map's users can.
+// Keys, maps and readers for the tests of any subject.
 import gradualmap { Bookmark, GradualMap }
+import /parts/hash { Hasher }
 
 pub type Pairs = List<(Text, Int)>
 
@@ -33,6 +34,12 @@ pub fn mixed_key(n: Int) -> Text {
 
 // Returns a map of the first mixed keys, each with its number.
 pub fn mixed_map(size: Size) -> GradualMap { map_of(List.filled_by(size, n => (mixed_key(n), n))) }
+
+// Returns keys whose hashes under this seed are all in the lowest 256th of their range.
+pub fn crowded_keys(seed: u64) -> List<Text> {
+  hasher = Hasher.new(seed)
+  List.filled_by(100_000, n => "{n}").filter(key => hasher.hash(key) < 1 << 24)
+}
 
 // Returns a scan's next installment, which can't have more keys than were asked for.
 pub fn scan_pairs(edit map: GradualMap, edit bookmark: Bookmark, limit: Size) -> Pairs {

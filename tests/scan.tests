@@ -1,3 +1,4 @@
+// What a scan visits, while the map changes and while it doesn't.
 import gradualmap { Bookmark, GradualMap }
 import random
 import ./helpers { Busy, mixed_key, mixed_map, scan_pairs }

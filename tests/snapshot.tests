@@ -1,3 +1,4 @@
+// What a snapshot hands over, and what it costs while it's open.
 import gradualmap { GradualMap, SnapshotOpen }
 import sim
 import ./helpers { Busy, Pairs, map_of, numbered, pairs_of_any_size, snapshot_pairs }
