@@ -1,49 +1,23 @@
 import sim
 import ./parts/entries { pages_of_entries }
-import ./parts/index { groups_searched, snapshot_of }
+import ./parts/index { groups_searched }
 import ./parts/leftovers { pieces_left }
-import ./tests/helpers { Busy, mixed_key, mixed_map }
+import ./tests/helpers { mixed_key, mixed_map }
 
-test "most_work counts a call's own slots and its share of a resize, and never falls" {
-  var map = GradualMap.new()
-  expect map.most_work == 8
-  _ = map.get("absent")
-  expect map.most_work == 8
-  map.put("ann", 1)
-  expect map.most_work == 16
+pub fn index_of(map: GradualMap) -> read Index { map.index }
 
-  // The eighth key starts a resize, which reads 16 slots and writes 32. Its own call reads 8 and
-  // writes 8.
-  for n in 0..7 { map.put(mixed_key(n), n) }
-  most = map.most_work
-  expect most >= 16 + 32 + 8 + 8
-  _ = map.get("absent")
-  expect map.most_work == most
-}
+pub fn hash_of(map: GradualMap, key: Str) -> Hash { map.hasher.hash(key) }
 
-test "a removal's work includes the slot of the key that fills its gap" {
-  size = each(1, 40, 70)
-  var map = GradualMap.new()
-  for n in 0..2 { map.put(n.zero_pad(size), n) }
-
-  // Each key's slot is searched for, and then changed.
-  map.remove(0.zero_pad(size))
-  expect map.most_work == 2 * (8 + 8)
-}
-
-// Returns how many groups were made, changed or given up.
-fn groups_changed(before: Index, after: Index) -> Size {
-  (was, now) = (snapshot_of(before), snapshot_of(after))
-  was.count((name, group) => now.get(name) != group) + now.count((name, _) => not was.has(name))
-}
+// A test lowers `most_work` to see the work of the next call by itself.
+pub fn set_most_work(edit map: GradualMap, work: Int) { map.most_work = work }
 
 // Returns how many groups a call has to read to find a key, or to see that it's absent.
-fn groups_to_find(map: GradualMap, key: Str) -> Size {
+pub fn groups_to_find(map: GradualMap, key: Str) -> Size {
   groups_searched(map.index, map.hasher.hash(key), map.peek(key) is not none)
 }
 
 // The last key fills a removed one's gap. Returns how many groups it then takes to find its slot.
-fn groups_to_fill_gap(map: GradualMap, gone: Str) -> Size {
+pub fn groups_to_fill_gap(map: GradualMap, gone: Str) -> Size {
   var arrays = copy map.index, work = 0, groups = 0
   found = map.find(gone, edit work)
   arrays.remove(found.hash, found.probe, edit work)
@@ -54,61 +28,6 @@ fn groups_to_fill_gap(map: GradualMap, gone: Str) -> Size {
   })
 
   groups
-}
-
-// Makes a call that has to take `reads` steps, and checks that it reports those and each group that
-// it changed.
-fn check_work(edit map: GradualMap, reads: Int, call: fn(edit GradualMap) fails Full) {
-  before = copy map
-  map.most_work = group_size
-  call(edit map)
-
-  expect map.most_work >= reads + groups_changed(before.index, map.index) * group_size
-  map.most_work = max(map.most_work, before.most_work)
-  expect map.most_work >= longest_search(map.index) * group_size
-}
-
-fn check_get_and_scan(edit map: GradualMap, key: Str, scan_fails: Bool) {
-  check_work(edit map, groups_to_find(map, key) * group_size, (edit it) => { _ = it.get(key) })
-  check_work(edit map, map.size(), (edit it) => {
-    var bookmark = it.start_scan()
-    it.scan(edit bookmark, it.size(), (_, _) => {
-      if scan_fails { fail Busy {} }
-    }) catch _ {}
-  })
-}
-
-// A search only goes on from a full group, so the longest is for the largest hash of one.
-fn longest_search(arrays: Index) -> Size {
-  lengths = snapshot_of(arrays).map((_, group) => {
-    if group.is_full() { groups_searched(arrays, group.largest_hash(), false) } else { 1 }
-  })
-
-  lengths.max() else 1
-}
-
-type Crowding = Int where 0 <= it <= 5
-
-test "most_work covers every group that a call touched, or that a peek could" (
-  seed: u64,
-  crowding: Crowding,
-  has_cells: Bool,
-  scan_fails: Bool,
-) {
-  var map = GradualMap.new(seed)
-  keys = List
-    .filled_by(80 << crowding, n => n.zero_pad(if has_cells { 70 } else { 1 }))
-    .filter(key => map.hasher.hash(key) <= u32.max_value() >> crowding)
-  for key in keys {
-    check_get_and_scan(edit map, key, scan_fails)
-    check_work(edit map, groups_to_find(map, key) * group_size, (edit it) => { it.put(key, 0) })
-  }
-
-  for key in keys {
-    check_get_and_scan(edit map, key, scan_fails)
-    groups = groups_to_find(map, key) + groups_to_fill_gap(map, key)
-    check_work(edit map, groups * group_size, (edit it) => { it.remove(key) })
-  }
 }
 
 type LaterCall = get | put | remove | scan | start | read | abandon
@@ -171,20 +90,6 @@ test "snapshots don't pile up, even if each copy takes a page" {
     // One snapshot has at most a page for each key, one of entries, one of links, and itself.
     expect pieces_left(map.leftovers) <= 16 + 3
   }
-}
-
-test "a change's work includes the copies that it makes for a snapshot" {
-  var map = mixed_map(3)
-  map.start_snapshot()
-
-  // A copy reads a link, writes it, and adds an entry.
-  map.most_work = 0
-  map.put(mixed_key(1), -1)
-  expect map.most_work == 8 + 3
-
-  // A removal searches once more, for the snapshot, and copies two entries.
-  map.remove(mixed_key(0))
-  expect map.most_work == 2 * (8 + 8) + 8 + 2 * 3
 }
 
 // Each of these keys takes a page of its own.

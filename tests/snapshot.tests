@@ -1,7 +1,9 @@
 // What a snapshot hands over, and what it costs while it's open.
-import gradualmap { GradualMap, SnapshotOpen }
+import gradualmap { GradualMap, SnapshotOpen, set_most_work }
 import sim
-import ./helpers { Busy, Pairs, map_of, numbered, pairs_of_any_size, snapshot_pairs }
+import ./helpers {
+  Busy, Pairs, map_of, mixed_key, mixed_map, numbered, pairs_of_any_size, snapshot_pairs,
+}
 
 test "a snapshot has the map as it stood, and the map has what came after" {
   pairs: Pairs = [("ann", 12), ("bo", 7), ("cy", 3)]
@@ -194,6 +196,20 @@ test "an installment moves a resize along, and its keys count as work, even if i
   }) catch _ {}
 
   expect 800 <= map.most_work < 900
+}
+
+test "a change's work includes the copies that it makes for a snapshot" {
+  var map = mixed_map(3)
+  map.start_snapshot()
+
+  // A copy reads a link, writes it, and adds an entry.
+  set_most_work(edit map, 0)
+  map.put(mixed_key(1), -1)
+  expect map.most_work == 8 + 3
+
+  // A removal searches once more, for the snapshot, and copies two entries.
+  map.remove(mixed_key(0))
+  expect map.most_work == 2 * (8 + 8) + 8 + 2 * 3
 }
 
 test "a snapshot of a map that doesn't change takes next to no memory, whatever its size" {
