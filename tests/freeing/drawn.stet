@@ -67,6 +67,6 @@ fn main() -> u8 {
     return 0
   }
 
-  Log.line("usage: drawn SEED")
+  Log.line("usage: freeing_drawn SEED")
   2
 }

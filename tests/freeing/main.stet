@@ -97,6 +97,6 @@ fn main() -> u8 {
     return 0
   }
 
-  Log.line("usage: pauses GAME ROUND_COUNT KEY_COUNT PADDING_SIZE")
+  Log.line("usage: freeing GAME ROUND_COUNT KEY_COUNT PADDING_SIZE")
   2
 }
