@@ -1,7 +1,7 @@
 // How a resize is spread over many calls.
 import gradualmap { GradualMap }
 import sim
-import ./helpers { mixed_key, mixed_map }
+import ./helpers { map_of, mixed_key, mixed_map, numbered }
 
 type Call = get | overwrite | remove_absent
 
@@ -17,6 +17,19 @@ test "a call that changes no key still moves a resize along" {
     }
   }
 
+  expect not map.is_resizing()
+}
+
+test "peeking doesn't move a resize along, but abandoning does, even with no snapshot open" {
+  pairs = numbered(1024)
+  var map = map_of(pairs)
+  most = map.most_work
+  for (key, value) in pairs {
+    for _ in 0..10 { expect map.peek(key) == value }
+  }
+
+  expect map.is_resizing() and map.most_work == most
+  for _ in 0..128 { map.abandon_snapshot() }
   expect not map.is_resizing()
 }
 

@@ -1,7 +1,7 @@
 // What a scan visits, while the map changes and while it doesn't.
 import gradualmap { Bookmark, GradualMap }
 import random
-import ./helpers { Busy, mixed_key, mixed_map, scan_pairs }
+import ./helpers { Busy, map_of, mixed_key, mixed_map, numbered, scan_pairs }
 
 // Scans a map of mixed keys, each of which has to come with its own number.
 fn next_values(edit map: GradualMap, edit bookmark: Bookmark, limit: Size) -> List<Int> {
@@ -18,6 +18,24 @@ test "a scan of a map that's left alone visits each key once, even during a resi
   var bookmark = map.start_scan()
   while not bookmark.is_done() { seen.append(next_values(edit map, edit bookmark, limit)) }
   expect seen.sorted() == List.filled_by(size, n => n)
+}
+
+test "a limit of 0 visits nothing, and leaves the scan where it was" {
+  var map = map_of(numbered(3))
+  var bookmark = map.start_scan()
+  expect scan_pairs(edit map, edit bookmark, 0).is_empty() and not bookmark.is_done()
+  expect scan_pairs(edit map, edit bookmark, 3).sorted() == numbered(3) and bookmark.is_done()
+}
+
+test "a copy of a bookmark goes on from the same place, on its own" {
+  var map = map_of(numbered(10))
+  var bookmark = map.start_scan()
+  first = scan_pairs(edit map, edit bookmark, 4)
+  var twin = copy bookmark
+  rest = scan_pairs(edit map, edit bookmark, 10)
+  expect rest.size == 6 and (first + rest).sorted() == numbered(10) and bookmark.is_done()
+  expect not twin.is_done()
+  expect scan_pairs(edit map, edit twin, 10) == rest and twin.is_done()
 }
 
 // A scan, beside what it has promised.

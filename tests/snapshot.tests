@@ -33,6 +33,21 @@ test "keys of any size outlast being overwritten, removed and put back" {
   expect snapshot_pairs(edit map, 10).sorted() == pairs
 }
 
+test "keys that aren't text, and the extreme values, come out of a snapshot as they do of a scan" {
+  keys = [1, 40, 70].map(size => List.filled(size, u8(255)))
+  pairs = [(keys[0], Int.min_value()), (keys[1], Int.max_value()), (keys[2], Int.min_value())]
+  var map = GradualMap.new(), scanned = List<(List<u8>, Int)>(), saved = List<(List<u8>, Int)>()
+  for (key, value) in pairs { map.put(key, value) }
+  var bookmark = map.start_scan()
+  map.scan(edit bookmark, 10, (key, value) => scanned.push((copy key, value)))
+  expect scanned.sorted() == pairs and bookmark.is_done()
+
+  map.start_snapshot()
+  for key in keys { map.put(key, 0) }
+  map.read_snapshot(10, (key, value) => saved.push((copy key, value)))
+  expect saved.sorted() == pairs and map.keys_owed() == 0
+}
+
 test "the key that a visitor fails at is still owed, and those before it aren't" {
   pairs: Pairs = [("a", 1), ("b", 2), ("c", 3)]
   var map = map_of(pairs), saved: Pairs = []
@@ -143,6 +158,21 @@ test "a snapshot that starts after a clearing has only the new keys" {
   expect snapshot_pairs(edit map, 10) is [("k3", -1)]
 }
 
+test "a copy of the map has its own snapshot, whatever happens to the original" {
+  var map = map_of(numbered(1024))
+  expect map.is_resizing()
+  map.start_snapshot()
+  saved = snapshot_pairs(edit map, 24)
+  var twin = copy map
+  map.put("k0", -1)
+  map.clear()
+  map.abandon_snapshot()
+
+  expect map.size() == 0
+  expect twin.size() == 1024 and twin.get("k0") == 0 and twin.keys_owed() == 1000
+  expect (saved + snapshot_pairs(edit twin, 1024)).sorted() == numbered(1024).sorted()
+}
+
 test "a snapshot copies nothing at a clearing, or after one" {
   pairs = numbered(50_000)
   var map = map_of(pairs)
@@ -196,6 +226,19 @@ test "an installment moves a resize along, and its keys count as work, even if i
   }) catch _ {}
 
   expect 800 <= map.most_work < 900
+}
+
+test "a start that's refused says why, and still moves a resize along" {
+  var map = map_of(numbered(1024)), refusals = List<Text>()
+  map.start_snapshot()
+  expect map.is_resizing()
+  for _ in 0..128 {
+    map.start_snapshot() catch refusal { refusals.push("{refusal}") }
+  }
+
+  reason = "the map already has a snapshot open, so finish or abandon that first"
+  expect refusals.size == 128 and refusals.all(refusal => refusal == reason)
+  expect not map.is_resizing() and map.keys_owed() == 1024
 }
 
 test "a change's work includes the copies that it makes for a snapshot" {
