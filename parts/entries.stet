@@ -3,6 +3,7 @@
 // A short key is kept in its entry. A long one is split if it can be, so that its entry has the end
 // of it, and names a prefix that it shares. Otherwise it's kept in a cell, and its entry is only
 // there for scans.
+import ./allocator { entry_page_bits }
 import ./group { Hash, Slot }
 import ./hash { Hasher }
 import ./keys { ShortBytes, ShortKey, has_short_key, max_four_block_size, max_short_size }
@@ -38,7 +39,7 @@ inline fn write_place(edit bytes: ShortBytes, key_size: Size, cell: Number) {
   bytes.store_le32(cell_at, cell)
 }
 
-inline fn set_cell(edit list: Paged<Entry, page_bits>, number: Number, cell: Number) {
+inline fn set_cell(edit list: Paged<Entry, entry_page_bits>, number: Number, cell: Number) {
   claim list.size == old list.size and list.passed == old list.passed
   claim every other in 0..list.size {
     other == number or list.item(other) == (old list).item(other)
@@ -53,13 +54,8 @@ inline fn set_cell(edit list: Paged<Entry, page_bits>, number: Number, cell: Num
   list.at(number).bytes.store_le32(cell_at, cell)
 }
 
-// A page takes 512 KB. The allocator gets its first 32 MB of such blocks straight from the system,
-// and frees them one at a time. With smaller pages it returned more memory at once, which took
-// 0.8 ms with 256 KB, and 4 ms with less.
-const page_bits = 14
-
 pub type Entries {
-  list: Paged<Entry, page_bits>,
+  list: Paged<Entry, entry_page_bits>,
   prefixes: Prefixes,
   long_keys: LongKeys,
   pub readonly items: ProofOnly<List<Item>> = proof_only([]),

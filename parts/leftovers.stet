@@ -1,4 +1,5 @@
-// Gives back the memory that the map is done with, a little in each call.
+// Keeps the parts that the map is done with, and frees them a little in each call.
+import ./allocator { Nudger }
 import ./entries { Entries }
 import ./index { Index }
 import ./slots { Groups, bytes_in }
@@ -23,22 +24,14 @@ fn Leftover.byte_count(self) -> Int {
   }
 }
 
-// The last leftover is freed first. `batch_bytes` is how much has been freed since the allocator
-// was last nudged, and `peak_bytes` is the most that the whole map has taken at a nudge.
-type Backlog { list: List<Leftover> = [], batch_bytes: Int = 0, peak_bytes: Int = 0 }
+// The last leftover is freed first.
+type Backlog { list: List<Leftover> = [], nudger: Nudger = Nudger.new() }
 
 // The backlog is boxed so that a map that has none stays small.
 pub type Leftovers { backlog: Box<Backlog>? }
 
 // A call copies at most two keys, and a large one takes a page. Freeing has to keep up with that.
 const pieces_per_call = 2
-
-// The allocator is nudged each time that this much has been freed. A smaller backlog is left to it,
-// so that the next snapshot or level can use the same memory.
-const full_batch_bytes = 32 << 20
-
-// The allocator would keep a smaller block to use again, and not map it afresh.
-const min_block_bytes = 32 << 20
 
 pub fn Leftovers.new() -> Leftovers { Leftovers { backlog: none } }
 
@@ -85,23 +78,7 @@ fn Backlog.free_piece(edit self, bytes_in_use: Int) {
     return
   }
 
-  @batch_bytes += before - last.byte_count()
-  if @batch_bytes < full_batch_bytes { return }
-  @batch_bytes = 0
-  @peak_bytes = max(@peak_bytes, bytes_in_use + @list.sum(leftover => leftover.byte_count()))
-  nudge_allocator(@peak_bytes)
-}
-
-// Has the allocator give the pages that were freed back to the system. Left alone, it keeps them
-// until half of its heap is free, and then returns them all in one call.
-//
-// No call asks for this. But the allocator does it before it maps a large block, if that block and
-// the free pages come to an eighth of the heap. A sixth of the map leaves some room for the rest of
-// the program. The block is never written to, so it only takes address space.
-fn nudge_allocator(map_bytes: Int) {
-  // The first such block since the heap grew has no effect.
-  for _ in 0..2 {
-    var block = List<u8>()
-    block.reserve_exact(max(map_bytes / 6, min_block_bytes))
-  }
+  @nudger.count_freed(before - last.byte_count(), () => {
+    bytes_in_use + @list.sum(leftover => leftover.byte_count())
+  })
 }

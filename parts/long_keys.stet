@@ -1,8 +1,8 @@
 // Holds the long keys that can't be split to fit in their entries, with their values.
 //
-// A List for each key would be simpler. But the allocator tidies up small blocks in batches, and
-// with millions of keys that made one removal take 35 ms. So keys of about the same size share a
-// shelf of equal cells, whose memory comes and goes in large pages.
+// A List for each key would be simpler, but freeing millions of small blocks makes the allocator
+// pause. So keys of about the same size share a shelf of equal cells, which is kept in pages.
+import ./allocator { cell_page_size_bits }
 import ./group { Hash }
 import ./keys { are_long_keys_equal, max_short_size }
 import ./position { Number, max_count }
@@ -17,10 +17,6 @@ const owner_at = 12
 const size_at = 16
 const header_size = 17
 
-// A page is no larger than this, unless it has only one cell. It's over half as large, for the
-// reason that entries.stet gives.
-const page_size_bits = 18
-
 pub type LongSize = Size where it > max_short_size
 
 pub data Place { key_size: LongSize, cell: Number }
@@ -29,8 +25,8 @@ pub data Place { key_size: LongSize, cell: Number }
 pub data Moved { hash: Hash, owner: Number, from: Number }
 
 type CellCount = u32 where it <= max_count
-type PageBits = Int where 0 <= it <= page_size_bits
-type Stride = Int where 0 <= it <= 1 << page_size_bits
+type PageBits = Int where 0 <= it <= cell_page_size_bits
+type Stride = Int where 0 <= it <= 1 << cell_page_size_bits
 
 // The cells in use have no gaps between them, and a page has room for 2^page_bits of them.
 // They're `stride` apart, which is 0 if a page has only one.
@@ -64,7 +60,7 @@ inline fn shelf_for(key_size: LongSize) -> Int {
 
 fn Shelf.new(number: Size) -> Shelf {
   cell_size = cell_size_of(number)
-  page_bits = max(page_size_bits - (cell_size - 1).bit_width(), 0)
+  page_bits = max(cell_page_size_bits - (cell_size - 1).bit_width(), 0)
   Shelf { cell_size, page_bits, stride: if page_bits == 0 { 0 } else { cell_size } }
 }
 

@@ -6,6 +6,7 @@
 // that reaches the end makes the array longer.
 //
 // Each method adds eight slots to `work` for each group that it reads or writes.
+import ./allocator { group_page_bits }
 import ./group {
   Group, Hash, Lane, Slot, empty_group, group_size, copies_are_in_lanes, first_lanes_add_up,
   lanes_are_in_bounds, low_is_a_hash, one_more_lane, the_empty_group_is_empty,
@@ -20,10 +21,6 @@ pub type Bits = Int where min_bits <= it <= max_bits
 
 type Shift = Int where 3 <= it <= 31
 
-// A page takes 64 KB. These pages are freed while the map grows, and if they were as large as the
-// entries', that would stop the allocator from getting those straight from the system.
-const page_bits = 10
-
 const group_bytes = 8 * group_size
 
 pub const min_bits = 4
@@ -32,7 +29,7 @@ pub const max_bits = 32
 // The group and the slot where a search ended. If it found nothing, the key belongs in that group.
 pub data Probe { at: Size, lane: Lane, position: Position? }
 
-pub type Groups = Paged<Group, page_bits>
+pub type Groups = Paged<Group, group_page_bits>
 
 // Groups past the end of `groups` count as empty. Those before `front` have moved to another array.
 // A home has 2^shift hashes.

@@ -3,6 +3,7 @@
 //
 // It's a tree, in which each link has an *id*. The root's is 0, and the node that the link `id`
 // leads to holds the links from `32 * id` on. The items are the links from `size` to `2 * size`.
+import ./allocator { node_page_bits }
 import ./paged { Paged }
 import ./position { Number, max_count }
 
@@ -14,14 +15,11 @@ const node_bytes = 4 * node_size
 // A link is the number of a node, or one more than an item. It's 0 if there's none.
 type Node = [u32; node_size]
 
-// A page takes 512 KB, for the reason that entries.stet gives.
-const page_bits = 12
-
 pub type Count = Size where 1 <= it <= max_count
 
 // `last_node` is where the link `last_id` leads, so that neighbors needn't be found from the root.
 pub type Sparse {
-  nodes: Paged<Node, page_bits>,
+  nodes: Paged<Node, node_page_bits>,
   pub readonly size: Count,
   last_id: Size = 0,
   last_node: u32? = 0,
@@ -42,7 +40,7 @@ pub fn Sparse.new(size: Count, edit work: Int) -> Sparse {
   claim result.is_valid() and result.size == size
   claim every index: Int { result.item(index) is none }
 
-  var nodes = Paged<Node, page_bits>.new()
+  var nodes = Paged<Node, node_page_bits>.new()
   nodes.push([0; node_size])
   work += node_size
   Sparse { nodes, size }
