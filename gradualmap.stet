@@ -289,9 +289,10 @@ pub fn GradualMap.clear(edit self) -> ignorable Size {
     @leftovers.add_entries(entries)
   }
 
-  // Even an empty map leaves three pieces, so this frees a second share. With only the usual one, a
-  // run of very short levels would pile up.
-  @end_call(new_slot_count + @free_some())
+  // Even an empty map leaves three pieces, which is more than the share that `end_call` frees. So
+  // this frees another, or a run of very short levels would pile up.
+  pieces_freed = @free_some()
+  @end_call(new_slot_count + pieces_freed)
   count
 }
 
@@ -414,7 +415,7 @@ pub fn GradualMap.read_snapshot<E>(edit self, limit: Size, visit: fn([u8], Int) 
       fail failure
     }
 
-    if open.owed == 0 { @leftovers.take_from(edit @snapshot) }
+    if open.owed == 0 { @close_snapshot() }
   }
 
   @end_call(work)
@@ -425,8 +426,13 @@ pub fn GradualMap.read_snapshot<E>(edit self, limit: Size, visit: fn([u8], Int) 
 pub fn GradualMap.abandon_snapshot(edit self) {
   claim @keys_owed() == 0
 
-  @leftovers.take_from(edit @snapshot)
+  @close_snapshot()
   @end_call(0)
+}
+
+// Leaves the open snapshot, if there is one, to be freed a little in each call.
+inline fn GradualMap.close_snapshot(edit self) {
+  if @snapshot.take() is some(closed) { @leftovers.add_snapshot(closed) }
 }
 
 type Found { hash: Hash, probe: Probe, value: Int? }
@@ -490,6 +496,8 @@ inline fn GradualMap.has_key_at(self, position: Position, key: [u8]) -> Bool? {
 inline fn GradualMap.end_call(edit self, own_work: Int) {
   var work = own_work
   @index.advance(edit work)
+
+  // Most calls have nothing to free, and this spares them adding up the map's memory.
   if not @leftovers.is_empty() { work += @free_some() }
   @most_work = max(@most_work, work)
 }

@@ -43,10 +43,7 @@ fn Leftovers.add(edit self, take leftover: Leftover) {
   @backlog = backlog
 }
 
-// Closes the open snapshot, if there is one.
-pub fn Leftovers.take_from(edit self, edit open: Box<Snapshot>?) {
-  if open.take() is some(closed) { @add(:snapshot(closed)) }
-}
+pub fn Leftovers.add_snapshot(edit self, take snapshot: Box<Snapshot>) { @add(:snapshot(snapshot)) }
 
 pub fn Leftovers.add_entries(edit self, take entries: Entries) { @add(:entries(Box.of(entries))) }
 
@@ -54,11 +51,11 @@ pub fn Leftovers.add_index(edit self, take index: Index) {
   for groups in take index.into_arrays() { @add(:array(groups)) }
 }
 
-// Does one call's share of freeing, and returns the number of pieces that it freed. A piece is a
-// page, or what remains of a leftover that has no more pages. `bytes_in_use` is what the rest of
-// the map takes.
+// Does one call's share of freeing, and returns the number of pieces that it freed, which is 0 if
+// there were none. A piece is a page, or what remains of a leftover that has no more pages.
+// `bytes_in_use` is what the rest of the map takes.
 pub fn Leftovers.free_some(edit self, bytes_in_use: Int) -> Int {
-  edit backlog = @backlog else panic("there's nothing to free")
+  edit backlog = @backlog else return 0
   for count in 1..=pieces_per_call {
     backlog.free_piece(bytes_in_use)
     if backlog.list.is_empty() {

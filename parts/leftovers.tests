@@ -29,6 +29,8 @@ test "entries and both arrays of a resize are taken without a copy, and freed tw
     freed = leftovers.free_some(0)
     expect freed == min(before, 2) and pieces_left(leftovers) == before - freed
   }
+
+  expect leftovers.free_some(0) == 0
 }
 
 test "a block is reserved only after each 32 MB, and is 32 MB or a sixth of the whole map" {
