@@ -128,11 +128,11 @@ A closed snapshot or a cleared level goes back to the system about 32 MB at a ti
 
 To time your own sizes, run bench/autosave.stet with `rewrite`, or bench/levels.stet, which also takes a prefix for its keys.
 
-Left alone, Stet's allocator would return most of that memory in one call. So after each 32 MB that it frees, the map prompts the allocator by reserving a large block and dropping it untouched. That has limits:
+Left alone, Stet's allocator would return most of that memory in one call. So after each 32 MB that it frees, the map nudges the allocator by reserving a large block and dropping it untouched. That has limits:
 - **The block counts toward a task's memory limit, or a limit on address space,** though it takes no memory. It's 32 MB, or a sixth of the map if that's more, so leave that much room. A map that takes no snapshots and is never cleared doesn't reserve one.
 - What the rest of your program allocates can put the pauses beyond the map's control. If the rest is much larger than the map, the batches grow, to about an eighth of the heap.
 - A batch includes whatever else the allocator has kept, even from keys that you removed earlier. When half of ten million keys of 100 bytes were removed and the rest cleared, one call gave back 722 MB, and took 5 ms.
-- Another allocator may ignore the prompt. A program that uses tasks has one that kept the freed memory to use again, with no long pause. JavaScript, Wasm and other languages' hosts weren't measured.
+- Another allocator may ignore the nudge. A program that uses tasks has one that kept the freed memory to use again, with no long pause. JavaScript, Wasm and other languages' hosts weren't measured.
 
 ## How it works
 The entries are in one list with no gaps, and a scan goes down that list, so a resize doesn't concern it (parts/entries.stet). A long key is split into its end and a beginning that it shares (parts/prefixes.stet), or else kept in a cell of its own (parts/long_keys.stet). The arrays hold each key's hash and its entry's position, and are searched by linear probing, a cache line of eight slots at a time (parts/slots.stet). Those groups are kept in order of hash, so a resize is a boundary that rises through the hashes, and each key belongs to just one array (parts/index.stet). Memory comes and goes in pages, so no array is allocated, cleared or freed in one piece (parts/paged.stet).

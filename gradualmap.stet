@@ -503,9 +503,9 @@ inline fn GradualMap.end_call(edit self, own_work: Int) {
 }
 
 // Does one share of freeing, and returns the work that it did.
-fn GradualMap.free_some(edit self) -> Int { @leftovers.free_some(@bytes_in_use()) }
+fn GradualMap.free_some(edit self) -> Int { @leftovers.free_some(@byte_count()) }
 
 // Returns about how much memory the map takes, apart from its leftovers.
-fn GradualMap.bytes_in_use(self) -> Int {
+fn GradualMap.byte_count(self) -> Int {
   @entries.byte_count() + @index.byte_count() + (@snapshot?.byte_count() else 0)
 }

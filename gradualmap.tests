@@ -7,7 +7,7 @@ pub fn index_of(map: GradualMap) -> read Index { map.index }
 
 pub fn leftovers_of(map: GradualMap) -> read Leftovers { map.leftovers }
 
-pub fn byte_count_of(map: GradualMap) -> Int { map.bytes_in_use() }
+pub fn byte_count_of(map: GradualMap) -> Int { map.byte_count() }
 
 pub fn hash_of(map: GradualMap, key: Str) -> Hash { map.hasher.hash(key) }
 

@@ -364,4 +364,4 @@ inline fn Entries.hash_of(self, number: Number, hasher: Hasher) -> Hash {
 pub fn Entries.byte_count(self) -> Int { @list.size * entry_bytes + @long_keys.byte_count() }
 
 // Frees a page, or returns false if there's none. The entries are good for nothing else afterward.
-pub fn Entries.free_page(edit self) -> Bool { @long_keys.free_page() or @list.free_last_page() }
+pub fn Entries.free_page(edit self) -> Bool { @long_keys.free_page() or @list.free_page() }

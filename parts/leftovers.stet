@@ -2,7 +2,7 @@
 import ./allocator { Nudger }
 import ./entries { Entries }
 import ./index { Index }
-import ./slots { Groups, bytes_in }
+import ./slots { Groups }
 import ./snapshot { Snapshot }
 
 // A snapshot that was finished or abandoned, or a part of a map that was cleared.
@@ -12,7 +12,7 @@ fn Leftover.free_page(edit self) -> Bool {
   match edit self {
     :snapshot(snapshot) => snapshot.free_page()
     :entries(entries) => entries.free_page()
-    :array(groups) => groups.free_last_page()
+    :array(groups) => groups.free_page()
   }
 }
 
@@ -20,7 +20,7 @@ fn Leftover.byte_count(self) -> Int {
   match self {
     :snapshot(snapshot) => snapshot.byte_count()
     :entries(entries) => entries.byte_count()
-    :array(groups) => bytes_in(groups)
+    :array(groups) => slots.byte_count(groups)
   }
 }
 
@@ -53,11 +53,11 @@ pub fn Leftovers.add_index(edit self, take index: Index) {
 
 // Does one call's share of freeing, and returns the number of pieces that it freed, which is 0 if
 // there were none. A piece is a page, or what remains of a leftover that has no more pages.
-// `bytes_in_use` is what the rest of the map takes.
-pub fn Leftovers.free_some(edit self, bytes_in_use: Int) -> Int {
+// `live_byte_count` is what the rest of the map takes.
+pub fn Leftovers.free_some(edit self, live_byte_count: Int) -> Int {
   edit backlog = @backlog else return 0
   for count in 1..=pieces_per_call {
-    backlog.free_piece(bytes_in_use)
+    backlog.free_piece(live_byte_count)
     if backlog.list.is_empty() {
       @backlog = none
       return count
@@ -67,7 +67,7 @@ pub fn Leftovers.free_some(edit self, bytes_in_use: Int) -> Int {
   pieces_per_call
 }
 
-fn Backlog.free_piece(edit self, bytes_in_use: Int) {
+fn Backlog.free_piece(edit self, live_byte_count: Int) {
   edit last = @list[@list.size - 1]
   before = last.byte_count()
   if not last.free_page() {
@@ -76,6 +76,6 @@ fn Backlog.free_piece(edit self, bytes_in_use: Int) {
   }
 
   @nudger.count_freed(before - last.byte_count(), () => {
-    bytes_in_use + @list.sum(leftover => leftover.byte_count())
+    live_byte_count + @list.sum(leftover => leftover.byte_count())
   })
 }

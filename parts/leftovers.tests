@@ -35,14 +35,14 @@ test "entries and both arrays of a resize are taken without a copy, and freed tw
 
 test "a block is reserved only after each 32 MB, and is 32 MB or a sixth of the whole map" {
   // Each key takes a page of 1 MB.
-  (key_count, bytes_in_use, nudge_count, block_bytes) =
+  (key_count, live_byte_count, nudge_count, block_bytes) =
     each((31, 6 << 30, 0, 0), (70, 0, 2, 32 << 20), (70, (600 - 38) << 20, 2, 100 << 20))
   key = List.filled(1_000_000, u8(1))
   var entries = Entries.new(), leftovers = Leftovers.new(), reserved = List<Int>()
   for n in 0..key_count { entries.push(key, 1, n, Hasher.new(0)) }
   leftovers.add_entries(entries)
   while not leftovers.is_empty() {
-    bytes = sim.bytes_allocated(() => { _ = leftovers.free_some(bytes_in_use) })
+    bytes = sim.bytes_allocated(() => { _ = leftovers.free_some(live_byte_count) })
     if bytes > 0 { reserved.push(bytes) }
   }
 

@@ -118,7 +118,7 @@ pub fn Paged.free_passed(edit self, from: Size, to: Size) {
 }
 
 // Frees the last page, with its items. Returns false if there's none.
-pub fn Paged.free_last_page(edit self) -> Bool {
+pub fn Paged.free_page(edit self) -> Bool {
   if @pages.pop() is none { return false }
   @size = min(@size, @pages.size << page_bits)
   true

@@ -75,8 +75,8 @@ pub fn pages_of<T: Owned, bits>(paged: Paged<T, bits>) -> Size { paged.pages.siz
 
 test "freeing the last page keeps the items before it" {
   var paged = numbers(page_size + 1)
-  expect paged.free_last_page()
+  expect paged.free_page()
   expect paged.size == page_size and paged.get(page_size - 1) == page_size - 1
-  expect paged.free_last_page()
-  expect not paged.free_last_page()
+  expect paged.free_page()
+  expect not paged.free_page()
 }

@@ -54,9 +54,9 @@ pub fn Slots.unfilled(bits: Bits) -> Slots {
 }
 
 // Returns about how much memory an array's groups take, or took before some were moved.
-pub fn bytes_in(groups: Groups) -> Int { groups.size * group_bytes }
+pub fn byte_count(groups: Groups) -> Int { groups.size * group_bytes }
 
-pub fn Slots.byte_count(self) -> Int { bytes_in(@groups) }
+pub fn Slots.byte_count(self) -> Int { byte_count(@groups) }
 
 // Gives up the array's memory, so that it can be freed a page at a time.
 pub fn Slots.into_groups(take self) -> Groups { take @groups }

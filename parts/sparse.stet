@@ -122,4 +122,4 @@ fn Sparse.find_or_add_node(edit self, id: Size, edit work: Int) -> u32 {
 pub fn Sparse.byte_count(self) -> Int { @nodes.size * node_bytes }
 
 // Frees a page, or returns false if there's none. The array is good for nothing else afterward.
-pub fn Sparse.free_page(edit self) -> Bool { @nodes.free_last_page() }
+pub fn Sparse.free_page(edit self) -> Bool { @nodes.free_page() }
