@@ -27,13 +27,13 @@ const blank_entry = Entry { bytes: [0; max_short_size], form: cell_form, value: 
 const cell_at = 8
 
 inline fn Entry.place(self) -> Place {
-  claim result.key_size == size_in(@bytes) and result.cell == cell_in(@bytes)
+  claim result.key_size == key_size_in(@bytes) and result.cell == cell_number_in(@bytes)
 
   Place { key_size: Int(@bytes.load_le64(0)), cell: @bytes.load_le32(cell_at) }
 }
 
 inline fn write_place(edit bytes: ShortBytes, key_size: Size, cell: Number) {
-  claim size_in(bytes) == key_size and cell_in(bytes) == cell
+  claim key_size_in(bytes) == key_size and cell_number_in(bytes) == cell
 
   bytes.store_le64(0, u64(key_size))
   bytes.store_le32(cell_at, cell)
@@ -48,8 +48,8 @@ inline fn set_cell(edit list: Paged<Entry, entry_page_bits>, number: Number, cel
   claim list.item(number) is some(now)
     and (old list).item(number) is some(was)
     and now.form == was.form
-    and size_in(now.bytes) == size_in(was.bytes)
-    and cell_in(now.bytes) == cell
+    and key_size_in(now.bytes) == key_size_in(was.bytes)
+    and cell_number_in(now.bytes) == cell
 
   list.at(number).bytes.store_le32(cell_at, cell)
 }
@@ -61,8 +61,8 @@ pub type Entries {
   pub readonly items: ProofOnly<List<Item>> = proof_only([]),
 }
 
-// A key whose position has changed.
-pub data Move { hash: Hash, from: Position, to: Position }
+// A key whose position has changed, because its entry or its cell has moved.
+pub data PositionChange { hash: Hash, from: Position, to: Position }
 
 pub fn Entries.new() -> Entries {
   claim result.is_valid() and result.items.is_empty()
@@ -248,13 +248,17 @@ pub inline fn Entries.swap_remove(
 ) {
   proved require @is_valid() and @has_position(key_size, position) and has_hashes(@items, hasher)
 
-  (number, cell_move) = @release(key_size, position)
-  if cell_move is some(moved) { repoint(moved.hash, moved.from, moved.to) }
-  if @fill_gap(number, hasher) is some(moved) { repoint(moved.hash, moved.from, moved.to) }
+  (number, cell_change) = @release(key_size, position)
+  if cell_change is some(change) { repoint(change.hash, change.from, change.to) }
+  if @fill_gap(number, hasher) is some(change) { repoint(change.hash, change.from, change.to) }
 }
 
 // Gives up a key's prefix or its cell, and returns the number of its entry.
-inline fn Entries.release(edit self, key_size: Size, position: Position) -> (Number, Move?) {
+inline fn Entries.release(
+  edit self,
+  key_size: Size,
+  position: Position,
+) -> (Number, PositionChange?) {
   proved require @is_valid() and @has_position(key_size, position)
   claim result.0 == (old self).number_at(key_size, position)
     and @is_release(old self, result.0, result.1)
@@ -272,7 +276,7 @@ inline fn Entries.release(edit self, key_size: Size, position: Position) -> (Num
   }
 }
 
-inline fn Entries.release_cell(edit self, place: Place) -> (Number, Move?) {
+inline fn Entries.release_cell(edit self, place: Place) -> (Number, PositionChange?) {
   spec shelf = shelf_of(place.key_size)
 
   proved require @is_valid_but(-1) and place.cell < @long_keys.count(shelf)
@@ -305,10 +309,10 @@ inline fn Entries.release_cell(edit self, place: Place) -> (Number, Move?) {
   }
 
   prove @is_valid_but(owner)
-  (owner, Move { hash: moved.hash, from: Position.of_cell(moved.from), to })
+  (owner, PositionChange { hash: moved.hash, from: Position.of_cell(moved.from), to })
 }
 
-inline fn Entries.fill_gap(edit self, number: Number, hasher: Hasher) -> Move? {
+inline fn Entries.fill_gap(edit self, number: Number, hasher: Hasher) -> PositionChange? {
   proved require @has_gap(number) and number < @items.size and has_hashes(@items, hasher)
   claim @size() == (old self).size() - 1
   claim @is_valid() and is_swap_removal(@items, old @items, number)
@@ -319,7 +323,7 @@ inline fn Entries.fill_gap(edit self, number: Number, hasher: Hasher) -> Move? {
 
   prove @is_valid_but(number)
   last = u32(@list.size - 1)
-  var moved: Move? = none
+  var change: PositionChange? = none
   spec var item = @items[last]
   if number != last {
     prove @is_stored(last)
@@ -329,7 +333,7 @@ inline fn Entries.fill_gap(edit self, number: Number, hasher: Hasher) -> Move? {
       @long_keys.set_owner(entry.place(), number)
     } else {
       to = Position.of_entry(number)
-      moved = Move { hash: @hash_of(last, hasher), from: Position.of_entry(last), to }
+      change = PositionChange { hash: @hash_of(last, hasher), from: Position.of_entry(last), to }
       spec item = Item { ..item, slot: Slot { ..item.slot, position: to } }
     }
   }
@@ -340,7 +344,7 @@ inline fn Entries.fill_gap(edit self, number: Number, hasher: Hasher) -> Move? {
     other == number or ((old self).is_stored(other) and @is_stored(other))
   }
 
-  moved
+  change
 }
 
 // Returns the hash of a key that has no cell.

@@ -1,6 +1,6 @@
 import random
 import sim
-import ./slots { Snapshot }
+import ./slots { NamedGroups }
 
 test wanted_bits {
   4, 0        => 4
@@ -56,11 +56,11 @@ pub fn groups_searched(index: Index, hash: Hash, is_present: Bool) -> Size {
   slots.groups_searched(index.array_for(hash), hash, is_present)
 }
 
-pub fn snapshot_of(index: Index) -> Snapshot {
-  var snapshot: Snapshot = Map()
-  slots.add_groups(edit snapshot, index.newest)
-  if index.resize is some(resize) { slots.add_groups(edit snapshot, resize.source) }
-  snapshot
+pub fn groups_of(index: Index) -> NamedGroups {
+  var groups: NamedGroups = Map()
+  slots.add_groups(edit groups, index.newest)
+  if index.resize is some(resize) { slots.add_groups(edit groups, resize.source) }
+  groups
 }
 
 // Adds a slot whose position is the next in turn.

@@ -22,7 +22,7 @@ pub type LongSize = Size where it > max_short_size
 pub data Place { key_size: LongSize, cell: Number }
 
 // The key that has moved from the cell `from` to fill a gap.
-pub data Moved { hash: Hash, owner: Number, from: Number }
+pub data CellMove { hash: Hash, owner: Number, from: Number }
 
 type CellCount = u32 where it <= max_count
 type PageBits = Int where 0 <= it <= cell_page_size_bits
@@ -208,7 +208,7 @@ inline fn Shelf.push_blank(edit self) {
 }
 
 // Removes a key, and moves the last one on its shelf into its cell.
-pub inline fn LongKeys.swap_remove(edit self, place: Place) -> Moved? {
+pub inline fn LongKeys.swap_remove(edit self, place: Place) -> CellMove? {
   spec shelf = shelf_of(place.key_size)
 
   claim @is_edit_of(old self, place, -1)
@@ -218,7 +218,7 @@ pub inline fn LongKeys.swap_remove(edit self, place: Place) -> Moved? {
   @shelves[shelf_for(place.key_size)].swap_remove(place.cell)
 }
 
-inline fn Shelf.swap_remove(edit self, cell: Number) -> Moved? {
+inline fn Shelf.swap_remove(edit self, cell: Number) -> CellMove? {
   require cell < @cell_count
   claim @differs_only_at(old self, cell) and @cell_count == old @cell_count - 1
   claim reports_move(result, cell, @cell_count, cell_in(@bytes_of(cell)))
@@ -226,7 +226,12 @@ inline fn Shelf.swap_remove(edit self, cell: Number) -> Moved? {
 
   last = @cell_count - 1
   header = @read_cell(last)
-  moved = Moved { hash: header.load_le32(hash_at), owner: header.load_le32(owner_at), from: last }
+  moved = CellMove {
+    hash: header.load_le32(hash_at),
+    owner: header.load_le32(owner_at),
+    from: last,
+  }
+
   @copy_cell(last, cell)
   @pop()
   if cell < last { moved } else { none }

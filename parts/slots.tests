@@ -43,10 +43,10 @@ pub fn groups_searched(array: Slots, hash: Hash, is_present: Bool) -> Size {
 }
 
 // A group is named by its array's bits and its own number.
-pub type Snapshot = Map<(Int, Int), Group>
+pub type NamedGroups = Map<(Int, Int), Group>
 
-pub fn add_groups(edit snapshot: Snapshot, array: Slots) {
-  for at in array.front..array.groups.size { snapshot[(array.bits, at)] = array.groups.at(at) }
+pub fn add_groups(edit groups: NamedGroups, array: Slots) {
+  for at in array.front..array.groups.size { groups[(array.bits, at)] = array.groups.at(at) }
 }
 
 test "it finds exactly what a plain list holds, and stays in order" (steps: Steps) {

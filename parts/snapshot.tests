@@ -1,10 +1,10 @@
 import ./entries { pages_of_entries }
 import ./position { Position }
-import ./sparse { pages_of_array }
+import ./sparse { pages_of_sparse }
 
 pub fn pages_of_snapshot(snapshot: Snapshot) -> Int {
   inherited = if snapshot.inherited is some(entries) { pages_of_entries(entries.value) } else { 0 }
-  inherited + pages_of_entries(snapshot.copies) + pages_of_array(snapshot.copy_numbers)
+  inherited + pages_of_entries(snapshot.copies) + pages_of_sparse(snapshot.copy_numbers)
 }
 
 test "an entry is copied once, and only while it's owed" {

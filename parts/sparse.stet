@@ -1,4 +1,4 @@
-// A long array of optional numbers, which starts as all none and only takes memory near the items
+// A long list of optional numbers, which starts as all none and only takes memory near the items
 // that have been set.
 //
 // It's a tree, in which each link has an *id*. The root's is 0, and the node that the link `id`
@@ -46,7 +46,7 @@ pub fn Sparse.new(size: Count, edit work: Int) -> Sparse {
   Sparse { nodes, size }
 }
 
-// Returns an item. It edits the array only to remember where it looked.
+// Returns an item. It edits the list only to remember where it looked.
 pub inline fn Sparse.get(edit self, index: Size, edit work: Int) -> u32? {
   require index < @size
   proved require @is_valid()
@@ -121,5 +121,5 @@ fn Sparse.find_or_add_node(edit self, id: Size, edit work: Int) -> u32 {
 // Returns about how much memory the nodes take.
 pub fn Sparse.byte_count(self) -> Int { @nodes.size * node_bytes }
 
-// Frees a page, or returns false if there's none. The array is good for nothing else afterward.
+// Frees a page, or returns false if there's none. The list is good for nothing else afterward.
 pub fn Sparse.free_page(edit self) -> Bool { @nodes.free_page() }

@@ -3,7 +3,7 @@ import gradualmap {
   GradualMap, Full, groups_to_fill_gap, groups_to_find, hash_of, index_of, set_most_work,
 }
 import /parts/group { group_size }
-import /parts/index { Index, groups_searched, snapshot_of }
+import /parts/index { Index, groups_searched, groups_of }
 import ./helpers { Busy, mixed_key }
 
 test "most_work counts a call's own slots and its share of a resize, and never falls" {
@@ -35,13 +35,13 @@ test "a removal's work includes the slot of the key that fills its gap" {
 
 // Returns how many groups were made, changed or given up.
 fn groups_changed(before: Index, after: Index) -> Size {
-  (was, now) = (snapshot_of(before), snapshot_of(after))
+  (was, now) = (groups_of(before), groups_of(after))
   was.count((name, group) => now.get(name) != group) + now.count((name, _) => not was.has(name))
 }
 
 // A search only goes on from a full group, so the longest is for the largest hash of one.
 fn longest_search(arrays: Index) -> Size {
-  lengths = snapshot_of(arrays).map((_, group) => {
+  lengths = groups_of(arrays).map((_, group) => {
     if group.is_full() { groups_searched(arrays, group.largest_hash(), false) } else { 1 }
   })
 

@@ -6,13 +6,13 @@ pub spec data Item { key: List<u8>, value: Int, slot: Slot, prefix: Int }
 
 spec fn Entries.entry(self, number: Int) -> Entry { @list.item(number) else blank_entry }
 
-spec fn size_in(bytes: ShortBytes) -> Int {
+spec fn key_size_in(bytes: ShortBytes) -> Int {
   opaque
 
   Int(bytes.load_le64(0))
 }
 
-spec fn cell_in(bytes: ShortBytes) -> u32 {
+spec fn cell_number_in(bytes: ShortBytes) -> u32 {
   opaque
 
   bytes.load_le32(cell_at)
@@ -37,9 +37,9 @@ spec fn stands_for(
       }
     :cell(cell) => entry.form == cell_form
       and item.prefix == -1
-      and size_in(entry.bytes) == item.key.size
+      and key_size_in(entry.bytes) == item.key.size
       and max_short_size < item.key.size <= 1 << 56
-      and cell_in(entry.bytes) == cell
+      and cell_number_in(entry.bytes) == cell
       and cell < cells.count(shelf_of(item.key.size))
       and cells.at(shelf_of(item.key.size), cell)
         .holds(item.key, item.slot.hash, item.value, number)
@@ -172,9 +172,9 @@ pub spec fn is_alike(a: Item, b: Item) -> Bool {
 
 pub spec fn copies_in(items: [Item], slot: Slot) -> Int { items.count(item => item.slot == slot) }
 
-// How many more slots like this one there are after a move.
-pub spec fn gain(moved: Move?, slot: Slot) -> Int {
-  found = moved else return 0
+// How many more slots like this one there are after a change.
+pub spec fn gain(change: PositionChange?, slot: Slot) -> Int {
+  found = change else return 0
   Int(slot == Slot { hash: found.hash, position: found.to })
     - Int(slot == Slot { hash: found.hash, position: found.from })
 }
@@ -203,13 +203,13 @@ spec fn Entries.has_added(self, before: Entries, item: Item) -> Bool {
     }
 }
 
-spec fn Entries.is_release(self, before: Entries, gap: Int, moved: Move?) -> Bool {
+spec fn Entries.is_release(self, before: Entries, gap: Int, change: PositionChange?) -> Bool {
   @has_gap(gap)
     and 0 <= gap < @items.size == before.items.size
     and @items[gap].slot == before.items[gap].slot
     and (every number, item in @items { is_alike(item, before.items[number]) })
     and every slot: Slot {
-      copies_in(@items, slot) == copies_in(before.items, slot) + gain(moved, slot)
+      copies_in(@items, slot) == copies_in(before.items, slot) + gain(change, slot)
     }
 }
 

@@ -116,7 +116,7 @@ pub spec fn Cell.holds(self, key: [u8], hash: u32, value: Int, owner: Int) -> Bo
   has_key(@rest, key) and @hash == hash and @value == value and @owner == owner
 }
 
-pub spec fn reports_move(moved: Moved?, gap: Number, last: Int, cell: Cell) -> Bool {
+pub spec fn reports_move(moved: CellMove?, gap: Number, last: Int, cell: Cell) -> Bool {
   found = moved else return gap == last
   gap < last and found.from == last and found.hash == cell.hash and found.owner == cell.owner
 }

@@ -1,4 +1,4 @@
-// How the nodes stand for one plain array of links.
+// How the nodes stand for one plain list of links.
 part of sparse
 
 spec fn Sparse.link(self, id: Int) -> u32 { @links.get(id) else 0 }
