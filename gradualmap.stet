@@ -485,7 +485,13 @@ simd fn GradualMap.search(self, key: [u8]) -> (Found, Int) {
   (Found { hash, probe, value }, work)
 }
 
-// This is never none. To a proof it's none if the call panics, so `false` shows that it didn't.
+// Returns whether the key is at this position. As the code runs, the result is never none, so
+// `search`'s `!= false` just means that it's true. The optional is only there for the proof.
+//
+// To prove that a key is absent, `search` needs this claim for each position that it turned down.
+// But a claim only covers a call that returns, and the prover can't rule out a panic in here. It
+// treats the optional result of such a call as none (`stet doc PROVE-MORE.grows`). So `search` only
+// turns a position down on `false`, which shows that the call returned, as `== true` wouldn't.
 inline fn GradualMap.has_key_at(self, position: Position, key: [u8]) -> Bool? {
   claim result == (@entries.value_at(position, key) is not none)
 

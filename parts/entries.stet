@@ -123,6 +123,9 @@ pub inline fn Entries.long_value(self, position: Position, key: [u8]) -> Int? {
   match position.location() {
     :cell(cell) => {
       (value, owner) = try @long_keys.match_key(cell, key)
+
+      // A cell only has the low byte of its key's size. That's enough for a key of under 256 bytes,
+      // whose shelf has no sizes that are 256 apart. A longer key's size is checked in its entry.
       if key.size < 256 or @list.at(owner).place().key_size == key.size { value } else { none }
     }
     :entry(number) => {

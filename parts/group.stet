@@ -5,7 +5,11 @@ import ./position { Position }
 
 part proofs/group
 
-pub const group_size = 8
+// A slot's place in its group is its *lane*.
+pub const lane_bits = 3
+pub const group_size = 1 << lane_bits
+
+pub const hash_bits = 32
 
 // A hash of 0 marks an empty slot.
 pub type Hash = u32 where it > 0

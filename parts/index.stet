@@ -16,7 +16,7 @@ pub type Index {
   newest: Slots,
   resize: Resize? = none,
   pub readonly size: Size = 0,
-  quiet_above: Int = -1,
+  quiet_above: Int = shrink_size_of(min_bits),
   quiet_below: Int = capacity_of(min_bits),
 }
   claim @newest.is_in_order() and not @newest.has_moved()
@@ -28,10 +28,15 @@ fn capacity_of(bits: Bits) -> Size { 1 << (bits - 1) }
 
 pub const max_size = capacity_of(max_bits)
 
-// An array doubles when it's full, and halves when it's a quarter full. Either leaves it half full.
+// An array halves when it's down to a quarter full. The smallest never does, since no size is -1.
+fn shrink_size_of(bits: Bits) -> Int {
+  if bits == min_bits { -1 } else { capacity_of(bits) / 4 }
+}
+
+// An array doubles when it's full. Like halving, that leaves it half full.
 fn wanted_bits(bits: Bits, size: Size) -> Bits {
   if size >= capacity_of(bits) and bits < max_bits { return bits + 1 }
-  if size <= capacity_of(bits) / 4 and bits > min_bits { return bits - 1 }
+  if size <= shrink_size_of(bits) { return bits - 1 }
   bits
 }
 
@@ -185,7 +190,7 @@ inline fn Index.end_resize(edit self) {
   claim @has_slots_of(old self)
 
   @resize = none
-  @quiet_above = if @newest.bits == min_bits { -1 } else { @capacity() / 4 }
+  @quiet_above = shrink_size_of(@newest.bits)
   @quiet_below = @capacity()
 }
 
@@ -260,6 +265,7 @@ pub spec fn Index.pace(self) -> Int { @resize?.pace else 0 }
 // Whether this resize is slow, and a shrink would begin with enough keys to be slow too, even if
 // every call removes one.
 spec fn Index.is_unhurried(self, size: Int) -> Bool {
+  // This checks `shrink_size_of`, so it doesn't call it.
   shrinks_at = if @newest.bits == min_bits { -1 } else { @capacity() / 4 }
   @pace() <= 8
     and size - @calls_left() > shrinks_at

@@ -51,11 +51,16 @@ pub fn LongKeys.new() -> LongKeys {
 // There are eight sizes of cell for each doubling: 36, 40, 44, and so on to 64, and then 72, 80.
 fn cell_size_of(shelf: Size) -> Size { (9 + shelf % 8) << (shelf / 8 + 2) }
 
-// Returns the first shelf whose cells are large enough.
+// Returns the first shelf whose cells are large enough. It undoes `cell_size_of`.
 inline fn shelf_for(key_size: LongSize) -> Int {
   last_byte = header_size + key_size - 1
-  doublings = last_byte.bit_width() - 4
-  8 * doublings + (last_byte >> doublings) - 24
+
+  // The top four bits of `last_byte` are 8 to 15, and pick one of a doubling's eight sizes.
+  shift = last_byte.bit_width() - 4
+  step = (last_byte >> shift) - 8
+
+  // The first eight shelves have a shift of 2.
+  8 * (shift - 2) + step
 }
 
 fn Shelf.new(number: Size) -> Shelf {

@@ -8,8 +8,8 @@
 // Each method adds eight slots to `work` for each group that it reads or writes.
 import ./allocator { group_page_bits }
 import ./group {
-  Group, Hash, Lane, Slot, empty_group, group_size, copies_are_in_lanes, first_lanes_add_up,
-  lanes_are_in_bounds, low_is_a_hash, one_more_lane, the_empty_group_is_empty,
+  Group, Hash, Lane, Slot, empty_group, group_size, hash_bits, lane_bits, copies_are_in_lanes,
+  first_lanes_add_up, lanes_are_in_bounds, low_is_a_hash, one_more_lane, the_empty_group_is_empty,
 }
 import ./paged { Paged }
 import ./position { Position }
@@ -32,9 +32,11 @@ pub data Probe { at: Size, lane: Lane, position: Position? }
 pub type Groups = Paged<Group, group_page_bits>
 
 // Groups past the end of `groups` count as empty. Those before `front` have moved to another array.
-// A home has 2^shift hashes.
+//
+// There are 2^(bits - lane_bits) homes, and the top `bits - lane_bits` bits of a hash pick one.
+// `shift` is the number of the other bits, and a home has 2^shift hashes.
 pub type Slots { groups: Groups, pub readonly bits: Bits, shift: Shift, front: Size = 0 }
-  claim @shift == 35 - @bits and @groups.passed <= @front <= @groups.size
+  claim @shift == hash_bits - (@bits - lane_bits) and @groups.passed <= @front <= @groups.size
 
 fn home_count(bits: Bits) -> Size { (1 << bits) / group_size }
 
@@ -50,7 +52,7 @@ pub fn Slots.new(bits: Bits) -> Slots {
 pub fn Slots.unfilled(bits: Bits) -> Slots {
   claim result.bits == bits and result.is_fresh()
 
-  Slots { groups: Paged.new(home_count(bits)), bits, shift: 35 - bits }
+  Slots { groups: Paged.new(home_count(bits)), bits, shift: hash_bits - (bits - lane_bits) }
 }
 
 // Returns about how much memory an array's groups take, or took before some were moved.
