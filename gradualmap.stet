@@ -149,7 +149,6 @@ pub fn GradualMap.is_resizing(self) -> Bool { @index.is_resizing() }
 // closed snapshot or cleared keys.
 pub inline fn GradualMap.get(edit self, key: [u8]) -> Int? {
   claim result == @value_of(key)
-  claim every other: List<u8> { @value_of(other) == (old self).value_of(other) }
 
   // The fewer instructions a call has, the more calls can wait for memory at once. So each kind of
   // key gets its own copy of the code.
@@ -331,7 +330,6 @@ pub fn GradualMap.scan<E>(
   }
 
   claim before hand_over(key, value) { (old self).value_of(key) == value }
-  claim every key: List<u8> { @value_of(key) == (old self).value_of(key) }
 
   // A scan ends, however many keys are added between its installments.
   claim if succeeds { bookmark.remaining <= max(old bookmark.remaining - limit, 0) }

@@ -10,7 +10,7 @@ import ./keys { ShortBytes, ShortKey, has_short_key, max_four_block_size, max_sh
 import ./long_keys { LongKeys, Place, a_cell_has_one_key, has_key, shelf_of }
 import ./paged { Paged }
 import ./position { Number, Position, max_count }
-import ./prefixes { Prefixes, a_split_has_one_key, prefix_of }
+import ./prefixes { Prefixes, prefix_of }
 
 part proofs/entries
 

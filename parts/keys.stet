@@ -107,13 +107,6 @@ pub inline fn are_long_keys_equal(a: [u8], b: [u8]) -> Bool {
   same == 0xffff
 }
 
-pub spec fn is_same_block(a: [u8], b: [u8], start: Int) -> Bool {
-  require 0 <= start and start + 16 <= min(a.size, b.size)
-  claim result == every at in start..start + 16 { a[at] == b[at] }
-
-  every at in 0..16 { a[start + at] == b[start + at] }
-}
-
 proof fn a_word_compares_its_bytes(word: u64, key: [u8], bytes: ShortBytes, start: Int) {
   require 0 <= start <= max_short_size - 8, is_word_of(word, key, start)
   claim (word == bytes.load_le64(start))

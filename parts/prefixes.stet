@@ -5,7 +5,7 @@
 // that's more. Keys only share a prefix if they're the same size.
 import masks
 import ./hash { Hasher }
-import ./keys { ShortBytes, max_four_block_size, max_short_size, is_same_block }
+import ./keys { ShortBytes, max_four_block_size, max_short_size }
 
 part proofs/prefixes
 

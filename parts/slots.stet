@@ -9,7 +9,7 @@
 import ./allocator { group_page_bits }
 import ./group {
   Group, Hash, Lane, Slot, empty_group, group_size, hash_bits, lane_bits, copies_are_in_lanes,
-  first_lanes_add_up, lanes_are_in_bounds, low_is_a_hash, one_more_lane, the_empty_group_is_empty,
+  first_lanes_add_up, lanes_are_in_bounds, low_is_a_hash, one_more_lane,
 }
 import ./paged { Paged }
 import ./position { Position }

@@ -7,7 +7,7 @@
 // If the map is cleared, the snapshot inherits its entries whole, and has no more need of the map.
 import ./entries { Entries, Item, hand_over, has_no_key_twice }
 import ./hash { Hasher }
-import ./sparse { Count, Sparse }
+import ./sparse { Sparse }
 
 part proofs/snapshot
 

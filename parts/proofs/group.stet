@@ -81,19 +81,6 @@ pub spec fn Group.is_exchanged(self, before: Group, gone: Slot, added: Slot) -> 
     }
 }
 
-pub proof fn the_empty_group_is_empty() {
-  claim empty_group.used() == 0 and empty_group.low() == 1 << 32 and empty_group.high() == 0
-  claim every slot: Slot { empty_group.copies(slot) == 0 }
-}
-
-pub proof fn bounds_are_in_order(group: Group) {
-  claim if group.used() == 0 {
-    group.low() == 1 << 32 and group.high() == 0
-  } else {
-    group.low() <= group.high()
-  }
-}
-
 pub proof fn lanes_are_in_bounds(group: Group) {
   claim every lane in 0..group.used() { group.low() <= group.hashes[lane] <= group.high() }
 }

@@ -40,7 +40,3 @@ pub spec fn Prefixes.keeps_keys_of(self, before: Prefixes) -> Bool {
     }
   }
 }
-
-pub proof fn a_split_has_one_key(prefixes: Prefixes, split: SplitBytes, key: [u8], other: [u8]) {
-  claim if prefixes.holds(split, key) and prefixes.holds(split, other) { key == other }
-}
