@@ -413,7 +413,7 @@ pub fn GradualMap.read_snapshot<E>(edit self, limit: Size, visit: fn([u8], Int) 
       fail failure
     }
 
-    if open.owed == 0 { @close_snapshot() }
+    if open.owed == 0 and @snapshot.take() is some(finished) { @leftovers.add_snapshot(finished) }
   }
 
   @end_call(work)
@@ -424,13 +424,8 @@ pub fn GradualMap.read_snapshot<E>(edit self, limit: Size, visit: fn([u8], Int) 
 pub fn GradualMap.abandon_snapshot(edit self) {
   claim @keys_owed() == 0
 
-  @close_snapshot()
+  if @snapshot.take() is some(abandoned) { @leftovers.add_snapshot(abandoned) }
   @end_call(0)
-}
-
-// Leaves the open snapshot, if there is one, to be freed a little in each call.
-inline fn GradualMap.close_snapshot(edit self) {
-  if @snapshot.take() is some(closed) { @leftovers.add_snapshot(closed) }
 }
 
 type Found { hash: Hash, probe: Probe, value: Int? }
