@@ -42,10 +42,14 @@
 - A key's length doesn't count, and nor does the time that the allocator takes. Nor does keeping the
   lists of pages, which have about one item for 8,192 slots, or the table of shared beginnings.
 
-### Memory that's kept
+### Memory
+- With keys of ordinary size, no snapshot open and nothing left to free, a call allocates at most a
+  page of slots (64 KB), one of entries (512 KB), and one of cells (256 KB) or a larger table of
+  beginnings. As the map shrinks, it's only the page of slots. The call that starts a resize also
+  reserves a list of pages, at 3 KB for a million slots.
 - Shared beginnings are kept in the order that they come, and each until its last key goes. Their
   table doesn't shrink, and takes under 400 KB.
-- A map that's been emptied by `remove` keeps a page of entries (up to 512 KB), and a page of cells
-  (up to 256 KB) for each size of cell that it has used. Clearing gives those back, along with the
-  table of shared beginnings, even if the map is empty.
+- A map that's been emptied by `remove` keeps a page of entries, and a page of cells for each size
+  of cell that it has used. Clearing gives those back, along with the table of shared beginnings,
+  even if the map is empty.
 - An open snapshot only holds on to the first level that's cleared under it.
