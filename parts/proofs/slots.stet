@@ -22,11 +22,6 @@ spec fn start_of(at: Int, shift: Shift) -> Int {
   at * (1 << shift)
 }
 
-proof fn starts_rise(at: Int, later: Int, shift: Shift) {
-  about start_of(at, shift), start_of(later, shift)
-  claim if at < later { start_of(at, shift) < start_of(later, shift) }
-}
-
 proof fn hash_is_in_its_home(hash: u32, shift: Shift) {
   claim start_of(Int(hash) >> shift, shift) <= hash < start_of((Int(hash) >> shift) + 1, shift)
 }
