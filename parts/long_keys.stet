@@ -57,10 +57,10 @@ inline fn shelf_for(key_size: LongSize) -> Int {
 
   // The top four bits of `last_byte` are 8 to 15, and pick one of a doubling's eight sizes.
   shift = last_byte.bit_width() - 4
-  step = (last_byte >> shift) - 8
+  top_bits = last_byte >> shift
 
-  // The first eight shelves have a shift of 2.
-  8 * (shift - 2) + step
+  // The count starts at shelf 0, whose shift is 2 and whose top bits are 8.
+  8 * shift + top_bits - (8 * 2 + 8)
 }
 
 fn Shelf.new(number: Size) -> Shelf {
