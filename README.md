@@ -127,7 +127,7 @@ A snapshot takes about 8 µs to start, however large the map is, and under 1.5 K
 In bench/autosave.stet, a game with a million keys makes 400 changes in each frame. They take 60 µs, or 110 µs during an autosave, and at most 0.6 ms. Reading 1,000 keys takes about 21 µs. The program peaks at 50 MB with no snapshot, 61 MB with an autosave, and 88 MB if every key changes before it's read.
 
 ### Clearing and freeing
-`clear()` takes under 0.1 ms, even for fifty million keys. A cleared level or a closed snapshot then goes back to the system about 32 MB at a time, and the allocator may keep about 100 MB to use again. In bench/levels.stet and bench/autosave.stet, with up to 3 GB to free, the slowest call took 1.6 ms, or 5.5 ms with the system's huge pages off.
+`clear()` takes under 0.1 ms, even for fifty million keys. A cleared level or a closed snapshot then goes back to the system about 32 MB at a time, and the allocator may keep about 100 MB to use again. In bench/levels.stet and bench/autosave.stet, with up to 3 GB to free, the slowest call usually took 1 to 3 ms, or up to 5.5 ms with the system's huge pages off.
 
 ## What's proved, and what's only tested
 It's proved that keys keep their values, and that scans and snapshots miss none. **That calls are quick, and how much memory they take, is only tested.**
